@@ -1,0 +1,40 @@
+// The map is a flat grid in metres, such as a national grid or a UTM zone. It divides into squares
+// whose sides are powers of two, down to cells of one metre.
+
+// The map reaches this many metres from the origin each way, which holds any national grid.
+pub const reach = 1 << 26
+
+pub type Scale = Int where 0 <= it <= 27
+
+// The square whose south-west corner is at (west, south), and whose side is 2^scale metres.
+pub data Square { west: Int, south: Int, scale: Scale }
+
+// The square metre whose south-west corner is here.
+pub data Cell { east: Int, north: Int }
+
+pub const whole_map = Square { west: -reach, south: -reach, scale: 27 }
+
+pub fn Square.side(self) -> Int { 1 << @scale }
+
+pub fn Square.has(self, cell: Cell) -> Bool {
+  @west <= cell.east < @west + @side() and @south <= cell.north < @south + @side()
+}
+
+pub fn Square.quarters(self) -> [Square; 4] {
+  require @scale > 0
+
+  scale = @scale - 1
+  half = 1 << scale
+  [
+    Square { west: @west, south: @south, scale },
+    Square { west: @west + half, south: @south, scale },
+    Square { west: @west, south: @south + half, scale },
+    Square { west: @west + half, south: @south + half, scale },
+  ]
+}
+
+// Returns the square of this scale that holds the cell. Its corner is at a multiple of its side.
+pub fn Cell.square(self, scale: Scale) -> Square {
+  side = 1 << scale
+  Square { west: @east - @east.floor_mod(side), south: @north - @north.floor_mod(side), scale }
+}

@@ -1,0 +1,93 @@
+// Height tiles, and how to read the JSON that a server sends for one. Heights are in centimetres.
+import json { Json }
+import ./grid { Cell, Square }
+
+// Terrain is measured from sea level, and a building from the ground. A height outside these limits
+// isn't real. It's most often a mark for "no data", such as -9999, and would pass for a deep
+// valley.
+pub table Layer | lowest: Int | highest: Int {
+  terrain       | -100_000    | 900_000
+  buildings     | 0           | 200_000
+}
+
+// A fine tile is 64 m wide. Coarse tiles are from 128 m to 16,384 m wide.
+pub const fine_scale = 6
+pub const coarsest_scale = 14
+pub const fine_side = 1 << fine_scale
+
+pub data TileId { layer: Layer, square: Square }
+
+// What's known of a height. `high` is none if nothing limits it.
+pub data Range { low: Int, high: Int? }
+
+pub fn Range.is_exact(self) -> Bool { @high == @low }
+
+pub fn Layer.unknown(self) -> Range { Range { low: @lowest, high: none } }
+
+pub type Tile = coarse(Range) | fine(Heights) | missing(Reason)
+
+pub type Reason = not_on_server | failed(Text) | malformed(Text)
+
+// The height of each cell, by rows from south to north, and in a row from west to east. A run keeps
+// every tile, so a cell that has none holds `no_height`, in half the memory of an optional.
+pub type Heights { cells: List<i32> }
+
+const no_height = i32.min_value()
+
+// Returns what this tile, which covers `square`, says of a cell there, or none if it says nothing.
+pub fn Tile.range_at(self, square: Square, cell: Cell) -> Range? {
+  match self {
+    :coarse(range) => range
+    :fine(heights) => {
+      height = heights.cells[(cell.north - square.south) * fine_side + (cell.east - square.west)]
+      if height == no_height { none } else { Range { low: height, high: Int(height) } }
+    }
+    :missing(_) => none
+  }
+}
+
+data CoarseJson is Json { low: F64, high: F64 }
+data FineJson is Json { heights: List<F64?> }
+
+type Malformed { problem: Text }
+
+// A tile with any mistake in it counts as missing, since the rest of it can't be trusted either.
+pub fn parse(id: TileId, body: [u8]) -> Tile {
+  read_tile(id, body) catch e {
+    match e {
+      Malformed(malformed) => :missing(:malformed(malformed.problem))
+      json.Error(error) => :missing(:malformed("{error}"))
+    }
+  }
+}
+
+fn read_tile(id: TileId, body: [u8]) -> Tile {
+  if id.square.scale == fine_scale { return :fine(read_heights(id.layer, body)) }
+
+  sent = json.decode<CoarseJson>(body)
+  if sent.low > sent.high { fail Malformed { problem: "low is above high" } }
+  high = Int(centimetres(id.layer, sent.high))
+  :coarse(Range { low: centimetres(id.layer, sent.low), high })
+}
+
+fn read_heights(layer: Layer, body: [u8]) -> Heights {
+  heights = json.decode<FineJson>(body).heights
+  if heights.size != fine_side * fine_side {
+    fail Malformed { problem: "it has {heights.size} heights, and not {fine_side * fine_side}" }
+  }
+
+  cells = heights.map(height => if height is some(metres) {
+    centimetres(layer, metres)
+  } else {
+    no_height
+  })
+
+  Heights { cells }
+}
+
+// Bounds and cells are rounded alike, so a cell that was within its bounds stays within them.
+fn centimetres(layer: Layer, metres: F64) -> i32 {
+  height = (metres * 100.0).round().to_int(layer.lowest, layer.highest)
+    else fail Malformed { problem: "{metres} m isn't a possible height" }
+  i32(height)
+}

@@ -1,5 +1,3 @@
-import ./grid { Square }
-
 type Column = Int where 0 <= it <= 5
 
 fn id_at(column: Int) -> TileId {

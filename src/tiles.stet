@@ -34,6 +34,16 @@ pub type Heights { cells: List<i32> }
 
 const no_height = i32.min_value()
 
+pub fn Heights.new(cells: [i32?]) -> Heights {
+  require cells.size == fine_side * fine_side
+
+  Heights { cells: cells.map(height => height else no_height) }
+}
+
+pub fn Tile.bounds(self) -> Range? {
+  if self is :coarse(range) { range } else { none }
+}
+
 // Returns what this tile, which covers `square`, says of a cell there, or none if it says nothing.
 pub fn Tile.range_at(self, square: Square, cell: Cell) -> Range? {
   match self {
@@ -76,13 +86,7 @@ fn read_heights(layer: Layer, body: [u8]) -> Heights {
     fail Malformed { problem: "it has {heights.size} heights, and not {fine_side * fine_side}" }
   }
 
-  cells = heights.map(height => if height is some(metres) {
-    centimetres(layer, metres)
-  } else {
-    no_height
-  })
-
-  Heights { cells }
+  Heights(heights.map(height => height.map(metres => centimetres(layer, metres))))
 }
 
 // Bounds and cells are rounded alike, so a cell that was within its bounds stays within them.

@@ -1,8 +1,5 @@
 import random
-
-fn antenna(east: Int, north: Int, altitude: Int) -> Antenna {
-  Antenna { east: east * 100, north: north * 100, altitude: altitude * 100 }
-}
+import ./landscape { antenna }
 
 fn metre(position: F64) -> Int { position.floor().to_int() else panic("it's on the map") }
 

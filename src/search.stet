@@ -1,0 +1,170 @@
+// The search for a link's worst obstruction. It starts from the whole map, and always zooms in on
+// the square that could reach furthest into the zone. It drops a square that can't reach the zone,
+// or can't beat an obstruction that was already found.
+//
+// A search fetches nothing itself. It pauses and names the tiles that it needs.
+import ./atlas { Atlas }
+import ./grid { Cell, Square }
+import ./tiles { Layer, Range, TileId }
+import ./zone { Zone }
+
+// Something that certainly reaches `depth` above the zone's floor, so that both masts have to rise
+// by at least that much. Where a height isn't known exactly, it's the least that it could be.
+pub data Obstruction { cell: Cell, terrain: Int, building: Int, depth: Int }
+
+// A doubtful cell, and the fine tile that should have given its height.
+pub data Gap { cell: Cell, tile: TileId }
+
+pub data Finding {
+  worst: Obstruction?,
+  // A place where missing data could hide something worse.
+  gap: Gap?,
+  // Raising both masts by this much certainly clears the link. It's none if no height is sure to.
+  enough: Int?,
+}
+
+pub type Verdict = clear | blocked | unknown
+
+pub fn Finding.verdict(self) -> Verdict {
+  if @worst is not none { :blocked } else if @enough == 0 { :clear } else { :unknown }
+}
+
+// What's known of the heights in a square.
+data Surface { terrain: Range, buildings: Range }
+
+// The greatest depth of a place where nothing limits the heights.
+const unlimited = Int.max_value()
+
+fn Surface.least_depth(self, floor: Int) -> Int { @terrain.low + @buildings.low - floor }
+
+fn Surface.greatest_depth(self, floor: Int) -> Int {
+  terrain = @terrain.high else return unlimited
+  buildings = @buildings.high else return unlimited
+  terrain + buildings - floor
+}
+
+// A doubtful square, with what the larger tiles say of it. Its own tiles haven't been read yet.
+data Patch { square: Square, surface: Surface, greatest_depth: Int }
+
+// A layer that's known to be level, as where there are no buildings, needs no finer tiles.
+fn Patch.tiles_to_read(self) -> List<TileId> {
+  var ids = List<TileId>()
+  if @square.scale > tiles.coarsest_scale { return ids }
+  if not @surface.terrain.is_exact() { ids.push(TileId { layer: :terrain, square: @square }) }
+  if not @surface.buildings.is_exact() { ids.push(TileId { layer: :buildings, square: @square }) }
+  ids
+}
+
+// Asking for a few patches' tiles at once saves round trips, for a few tiles that go unused.
+const patches_at_once = 4
+
+pub type Search {
+  zone: Zone,
+  open: List<Patch> = [],  // sorted, with the next to read at the end
+  worst: Obstruction? = none,
+  gap: Gap? = none,
+  gap_depth: Int = 0,  // the most that anything in a gap could reach
+}
+
+pub fn Search.new(zone: Zone) -> Search {
+  var search = Search { zone }
+  unknown = Surface { terrain: Layer.terrain.unknown(), buildings: Layer.buildings.unknown() }
+  search.add_if_doubtful(grid.whole_map, unknown)
+  search
+}
+
+// Goes as far as the atlas allows, and returns the tiles to add to it before the next call. If
+// there are none, the search is over.
+pub fn Search.advance(edit self, atlas: Atlas) -> List<TileId> {
+  loop {
+    patch = copy @open.last() else return []
+    if patch.greatest_depth > @depth() {
+      if not atlas.has_all(patch.tiles_to_read()) { return @wanted() }
+      _ = @open.pop()
+      @read(patch, atlas)
+    } else {
+      _ = @open.pop()
+    }
+  }
+}
+
+pub fn Search.finding(self) -> Finding {
+  require @open.is_empty()
+
+  enough = max(@depth(), @gap_depth)
+  Finding {
+    worst: @worst,
+    gap: if @gap_depth > @depth() { @gap } else { none },
+    enough: if enough == unlimited { none } else { enough },
+  }
+}
+
+// The depth of the worst obstruction so far.
+fn Search.depth(self) -> Int { @worst?.depth else 0 }
+
+fn Search.wanted(self) -> List<TileId> {
+  @open.last_items(patches_at_once)
+    .filter(patch => patch.greatest_depth > @depth())
+    .flat_map(patch => patch.tiles_to_read())
+}
+
+fn Search.add_if_doubtful(edit self, square: Square, surface: Surface) {
+  floor = @zone.floor_over(square) else return
+  greatest_depth = surface.greatest_depth(floor)
+  if greatest_depth <= @depth() { return }
+
+  at = @open.partition_point(patch => patch.greatest_depth <= greatest_depth)
+  @open.insert(at, Patch { square, surface, greatest_depth })
+}
+
+// Where a tile is missing, the larger tiles' bounds still hold, and smaller tiles may be there.
+fn Search.read(edit self, patch: Patch, atlas: Atlas) {
+  square = patch.square
+  if square.scale <= tiles.fine_scale { return @read_cells(patch, atlas) }
+
+  surface = Surface {
+    terrain: atlas.tile(:terrain, square)?.bounds() else patch.surface.terrain,
+    buildings: atlas.tile(:buildings, square)?.bounds() else patch.surface.buildings,
+  }
+
+  for quarter in square.quarters() { @add_if_doubtful(quarter, surface) }
+}
+
+fn Search.read_cells(edit self, patch: Patch, atlas: Atlas) {
+  square = patch.square
+  terrain = atlas.tile(:terrain, square)
+  buildings = atlas.tile(:buildings, square)
+  for north in square.south..square.south + square.side() {
+    for east in square.west..square.west + square.side() {
+      cell = Cell { east, north }
+      floor = @zone.floor_at(cell) else continue
+      surface = Surface {
+        terrain: terrain?.range_at(square, cell) else patch.surface.terrain,
+        buildings: buildings?.range_at(square, cell) else patch.surface.buildings,
+      }
+
+      @note_obstruction(cell, surface, floor)
+      @note_gap(square, cell, surface, floor)
+    }
+  }
+}
+
+fn Search.note_obstruction(edit self, cell: Cell, surface: Surface, floor: Int) {
+  depth = surface.least_depth(floor)
+  if depth <= @depth() { return }
+  @worst = Obstruction {
+    cell,
+    terrain: surface.terrain.low,
+    building: surface.buildings.low,
+    depth,
+  }
+}
+
+fn Search.note_gap(edit self, square: Square, cell: Cell, surface: Surface, floor: Int) {
+  depth = surface.greatest_depth(floor)
+  if depth <= max(@depth(), @gap_depth) { return }
+
+  layer: Layer = if surface.terrain.is_exact() { :buildings } else { :terrain }
+  @gap = Gap { cell, tile: TileId { layer, square } }
+  @gap_depth = depth
+}

@@ -1,0 +1,206 @@
+import random
+import ./landscape { Block, Landscape, antenna }
+import ./tiles { Tile }
+import ./zone { Criteria }
+
+// Returns the finding, and the tiles that it took.
+fn run(take search: Search, serve: fn(TileId) -> Tile) -> (Finding, List<TileId>) {
+  var atlas = Atlas()
+  loop {
+    wanted = search.advance(atlas)
+    if wanted.is_empty() { return (search.finding(), atlas.tiles.keys()) }
+    atlas.load(wanted, ids => ids.map(serve))
+  }
+}
+
+// ## Examples
+
+// At the middle, this zone is 5 m in radius, and its floor is at 24.94 m.
+fn two_kilometres() -> Zone {
+  Zone(antenna(100, 100, 30), antenna(2100, 100, 30), 6.0, Criteria {})
+}
+
+fn house(west: Int, south: Int, height: Int?) -> Block {
+  Block { layer: :buildings, west, south, width: 1, length: 1, height }
+}
+
+fn survey_of(blocks: [Block]) -> (Finding, List<TileId>) {
+  land = Landscape { blocks: copy blocks }
+  run(Search(two_kilometres()), id => land.tile(id))
+}
+
+fn fine_corners(ids: [TileId]) -> List<(Int, Int)> {
+  ids.filter(id => id.square.scale == 6).map(id => (id.square.west, id.square.south)).sorted()
+}
+
+test "low country is settled by the coarsest tiles" {
+  (finding, fetched) = survey_of([house(1100, 100, 2000)])
+  expect finding == Finding { worst: none, gap: none, enough: 0 } and finding.verdict() == :clear
+  expect fetched.map(id => id.square.scale) == [14, 14]
+}
+
+test "a roof may touch the zone, but not enter it" {
+  expect survey_of([house(1100, 100, 2494)]).0.verdict() == :clear
+
+  (finding, fetched) = survey_of([house(1100, 100, 2495)])
+  cell = Cell { east: 1100, north: 100 }
+  expect finding.worst == Obstruction { cell, terrain: 0, building: 2495, depth: 1 }
+  expect finding.verdict() == :blocked and finding.enough == 1
+
+  // The 128 m tile can't say which of its two quarters under the link has the roof.
+  expect fine_corners(fetched) == [(1024, 64), (1088, 64)]
+  expect fetched.all(id => id.layer == :buildings or id.square.scale == 14)
+}
+
+test "a tower beside the line of sight blocks it only if it's within the zone" {
+  expect survey_of([house(1100, 104, 9000)]).0.verdict() == :blocked
+  expect survey_of([house(1100, 106, 9000)]).0.verdict() == :clear
+}
+
+test "a building stands on the terrain" {
+  hill = Block { layer: :terrain, west: 1000, south: 0, width: 200, length: 200, height: 2000 }
+  expect survey_of([hill]).0.verdict() == :clear
+  expect survey_of([hill, house(1100, 100, 1000)]).0.enough == 3000 - 2494
+}
+
+test "a small obstruction isn't looked at closely when a large one is elsewhere" {
+  (finding, fetched) = survey_of([house(300, 100, 3000), house(1900, 100, 9000)])
+  expect finding.worst?.cell == Cell { east: 1900, north: 100 }
+  expect fine_corners(fetched) == [(1792, 64), (1856, 64)]
+}
+
+test "one unsurveyed cell under the zone leaves the link unknown, and one beside it doesn't" {
+  (finding, _) = survey_of([house(1100, 100, none)])
+  cell = Cell { east: 1100, north: 100 }
+  expect finding.verdict() == :unknown and finding.enough is none
+  expect finding.gap == Gap { cell, tile: TileId { layer: :buildings, square: cell.square(6) } }
+  expect survey_of([house(1100, 120, none)]).0.verdict() == :clear
+}
+
+test "with no tiles at all, nothing is clear, however high it is" {
+  high = Zone(antenna(0, 0, 11_000), antenna(500, 0, 11_000), 6.0, Criteria {})
+  expect run(Search(high), _ => :missing(:not_on_server)).0.verdict() == :unknown
+}
+
+// ## Against reading every tile
+
+data Case { land: Landscape, start: zone.Antenna, end: zone.Antenna, frequency: F64, lost: Int }
+
+// The links cross the origin, where tiles of every size meet. `lost` tenths of the tiles are lost.
+fn random_case(seed: u64) -> Case {
+  var rng = random.new(seed)
+  has_holes = rng.below(4) == 0
+  blocks = List.filled_by(rng.below(14), _ => {
+    size = if rng.below(3) == 0 { 300 } else { 40 }
+    Block {
+      layer: if rng.below(2) == 0 { :terrain } else { :buildings },
+      west: rng.below(300) - 200,
+      south: rng.below(200) - 140,
+      width: 1 + rng.below(size),
+      length: 1 + rng.below(size),
+      height: if has_holes and rng.below(4) == 0 { none } else { rng.below(3000) },
+    }
+  })
+
+  west = antenna(-20 - rng.below(130), rng.below(140) - 70, 10 + rng.below(30))
+  east = antenna(rng.below(150), rng.below(140) - 70, 10 + rng.below(30))
+  (start, end) = if rng.below(2) == 0 { (west, east) } else { (east, west) }
+  lost = if rng.below(2) == 0 { 0 } else { rng.below(10) }
+  Case { land: Landscape { blocks }, start, end, frequency: 0.2 + rng.float() * 3.0, lost }
+}
+
+fn Case.zone(self, extra: Int = 0) -> Zone {
+  start = zone.Antenna { ..@start, altitude: @start.altitude + extra }
+  end = zone.Antenna { ..@end, altitude: @end.altitude + extra }
+  Zone(start, end, @frequency, Criteria {})
+}
+
+fn Case.tile(self, id: TileId) -> Tile {
+  mixed = id.square.west / 64 * 7 + id.square.south / 64 * 13 + id.square.scale * 3 + Int(id.layer)
+  if mixed.floor_mod(10) < @lost { :missing(:not_on_server) } else { @land.tile(id) }
+}
+
+// Reads every tile of every size over every cell, and returns the least and the greatest extra
+// height that the link could need.
+fn read_everything(case: Case) -> (Int, Int?) {
+  link = case.zone()
+  var all = Map<TileId, Tile>(), least = 0, greatest = 0, is_limited = true
+  for east in -170..170 {
+    for north in -90..90 {
+      cell = Cell { east, north }
+      floor = link.floor_at(cell) else continue
+      var low = 0, high = 0
+      for layer in Layer.all {
+        var ranges = List<Range>()
+        for scale in 6..=14 {
+          id = TileId { layer, square: cell.square(scale) }
+          tile = all.get_or_insert_by(id, () => case.tile(id))
+          if tile.range_at(id.square, cell) is some(range) { ranges.push(range) }
+        }
+
+        low += ranges.map(range => range.low).max() else layer.lowest
+        if ranges.filter_map(range => range.high).min() is some(top) {
+          high += top
+        } else {
+          is_limited = false
+        }
+      }
+
+      least = max(least, low - floor)
+      greatest = max(greatest, high - floor)
+    }
+  }
+
+  (least, if is_limited { greatest } else { none })
+}
+
+test "skipping tiles gives the same answer as reading them all, even if some are lost" (seed: u64) {
+  set_time_limit(120s)
+  case = random_case(seed)
+  (finding, _) = run(Search(case.zone()), id => case.tile(id))
+  (least, greatest) = read_everything(case)
+  expect (finding.worst?.depth else 0) == least and finding.enough == greatest
+  expect (finding.verdict() == :clear) == (greatest == 0)
+  expect (finding.verdict() == :blocked) == (least > 0)
+  expect (finding.gap is none) == (greatest == least)
+  if finding.gap is some(gap) {
+    expect case.tile(gap.tile).range_at(gap.tile.square, gap.cell) is none
+  }
+}
+
+test "the extra height clears the link, and a centimetre less doesn't" (seed: u64) {
+  set_time_limit(120s)
+  case = random_case(seed)
+  extra = run(Search(case.zone()), id => case.tile(id)).0.enough else return
+  expect run(Search(case.zone(extra)), id => case.tile(id)).0.verdict() == :clear
+  if extra > 0 {
+    expect run(Search(case.zone(extra - 1)), id => case.tile(id)).0.verdict() != :clear
+  }
+}
+
+test "a tile is fetched only if the next larger ones leave its square in doubt" (seed: u64) {
+  set_time_limit(120s)
+  case = Case { ..random_case(seed), lost: 0 }
+  link = case.zone()
+  for id in run(Search(link), id => case.tile(id)).1 {
+    floor = link.floor_over(id.square) else panic("the zone misses this tile")
+    if id.square.scale == 14 { continue }
+
+    square = Cell { east: id.square.west, north: id.square.south }.square(id.square.scale + 1)
+    highs = Layer.all.filter_map(layer => case.tile(TileId { layer, square }).bounds()?.high)
+    expect highs.size < 2 or highs.sum() > floor
+    expect not (case.tile(TileId { layer: id.layer, square }).bounds()?.is_exact() else false)
+  }
+}
+
+test "the random cases have every kind of answer" {
+  set_time_limit(120s)
+  var kinds = Set<(Verdict, Bool, Bool)>()
+  for seed in 0..120 {
+    case = random_case(u64(seed))
+    (finding, _) = run(Search(case.zone()), id => case.tile(id))
+    kinds.add((finding.verdict(), finding.gap is none, finding.enough is none))
+  }
+
+  expect kinds.size == 6  // clear, two kinds of unknown and three of blocked
+}

@@ -1,0 +1,21 @@
+// Surveys all the links together, in rounds. In each, every search goes as far as it can, and then
+// the tiles that they need are fetched as one batch. So two links never race for the same tile.
+import ./atlas { Atlas }
+import ./search { Finding, Search }
+import ./tiles { Tile, TileId }
+import ./zone { Zone }
+
+// Returns a finding for each zone, in order. `fetch` returns a tile for each id, in order.
+pub fn survey(
+  zones: [Zone],
+  edit atlas: Atlas,
+  fetch: fn([TileId]) -> List<Tile>,
+) -> List<Finding> {
+  var searches = zones.map(zone => Search(zone))
+  loop {
+    var wanted = List<TileId>()
+    for edit search in searches { wanted.append(search.advance(atlas)) }
+    if wanted.is_empty() { return searches.map(search => search.finding()) }
+    atlas.load(wanted, fetch)
+  }
+}

@@ -1,5 +1,5 @@
 // Every tile that this run has asked for. One that didn't come is kept too, with the reason.
-import ./grid { Square }
+import ./grid { Cell, Square }
 import ./tiles { Layer, Tile, TileId }
 
 pub type Atlas { pub readonly tiles: Map<TileId, Tile> }
@@ -16,4 +16,27 @@ pub fn Atlas.has_all(self, ids: [TileId]) -> Bool { ids.all(id => @tiles.has(id)
 pub fn Atlas.load(edit self, wanted: [TileId], fetch: fn([TileId]) -> List<Tile>) {
   absent = Set.of(wanted.filter(id => not @tiles.has(id))).keys()
   for at, tile in take fetch(absent) { @tiles[absent[at]] = tile }
+}
+
+// Marks a coarse tile as missing if a smaller tile inside it goes beyond its bounds, as happens
+// when a server's coarse tiles are out of date. Returns whether there were any.
+pub fn Atlas.discard_contradicted(edit self) -> Bool {
+  contradicted = @contradicted()
+  for id in contradicted { @tiles[id] = :missing(:contradicted) }
+  not contradicted.is_empty()
+}
+
+fn Atlas.contradicted(self) -> Set<TileId> {
+  var found = Set<TileId>()
+  for id, tile in @tiles {
+    extent = tile.extent() else continue
+    corner = Cell { east: id.square.west, north: id.square.south }
+    for scale in id.square.scale + 1..=tiles.coarsest_scale {
+      square = corner.square(scale)
+      bounds = @tile(id.layer, square)?.bounds() else continue
+      if not bounds.covers(extent) { found.add(TileId { layer: id.layer, square }) }
+    }
+  }
+
+  found
 }

@@ -11,6 +11,20 @@ pub fn survey(
   edit atlas: Atlas,
   fetch: fn([TileId]) -> List<Tile>,
 ) -> List<Finding> {
+  loop {
+    findings = search_all(zones, edit atlas, fetch)
+
+    // Any link may have been cleared by a tile that another link showed to be wrong. Starting again
+    // fetches only what was skipped on that tile's word.
+    if not atlas.discard_contradicted() { return findings }
+  }
+}
+
+fn search_all(
+  zones: [Zone],
+  edit atlas: Atlas,
+  fetch: fn([TileId]) -> List<Tile>,
+) -> List<Finding> {
   var searches = zones.map(zone => Search(zone))
   loop {
     var wanted = List<TileId>()

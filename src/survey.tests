@@ -1,3 +1,4 @@
+import ./grid
 import ./landscape { Block, Landscape, antenna }
 import ./zone { Criteria }
 
@@ -34,4 +35,50 @@ test "links share tiles, and each gets the answer that it would get alone" (rout
     var own = Atlas()
     expect survey([zone], edit own, ids => ids.map(id => land.tile(id))) == [findings[at]]
   }
+}
+
+// The largest building tiles date from before a tower was built, and the others show it.
+fn stale_tile(id: TileId) -> Tile {
+  house = Block { layer: :buildings, west: 500, south: 100, width: 9, length: 9, height: 3000 }
+  tower = Block { layer: :buildings, west: 500, south: 900, width: 9, length: 9, height: 9000 }
+  blocks: List<Block> = if id.square.scale >= 12 { [house] } else { [house, tower] }
+  Landscape { blocks }.tile(id)
+}
+
+test "a coarse tile that one link shows to be wrong clears no other link" {
+  past_house = Zone(antenna(100, 104, 20), antenna(900, 104, 20), 6.0, Criteria {})
+  past_tower = Zone(antenna(100, 904, 50), antenna(900, 904, 50), 6.0, Criteria {})
+  var atlas = Atlas(), fetched = Set<TileId>()
+  findings = survey([past_tower, past_house], edit atlas, ids => {
+    for id in ids { expect fetched.add(id) }
+    ids.map(stale_tile)
+  })
+
+  expect findings.map(finding => finding.worst?.building else 0) == [9000, 3000]
+  expect atlas.tiles.count((_, tile) => tile is :missing(:contradicted)) == 3
+}
+
+test "a fine tile that's above or below the coarse bounds overrules them" {
+  wall = Block {
+    layer: :terrain,
+    west: 0,
+    south: 0,
+    width: 1024,
+    length: 1024,
+    height: each(500, 7000),
+  }
+
+  link = Zone(antenna(100, 100, 30), antenna(900, 100, 30), 6.0, Criteria {})
+  var atlas = Atlas()
+  findings = survey([link], edit atlas, ids => ids.map(id => {
+    if id.layer == :terrain and id.square.scale > 6 {
+      return :coarse(tiles.Range { low: 4000, high: 5000 })
+    }
+
+    Landscape { blocks: [wall] }.tile(id)
+  }))
+
+  expect findings[0].verdict() == if wall.height == 500 { :clear } else { :blocked }
+  expect atlas.tile(:terrain, grid.Cell { east: 0, north: 0 }.square(14))
+    is some(:missing(:contradicted))
 }

@@ -22,11 +22,16 @@ pub data Range { low: Int, high: Int? }
 
 pub fn Range.is_exact(self) -> Bool { @high == @low }
 
+pub fn Range.covers(self, inner: Range) -> Bool {
+  high = @high else return @low <= inner.low
+  @low <= inner.low and inner.high is some(inner_high) and inner_high <= high
+}
+
 pub fn Layer.unknown(self) -> Range { Range { low: @lowest, high: none } }
 
 pub type Tile = coarse(Range) | fine(Heights) | missing(Reason)
 
-pub type Reason = not_on_server | failed(Text) | malformed(Text)
+pub type Reason = not_on_server | failed(Text) | malformed(Text) | contradicted
 
 // The height of each cell, by rows from south to north, and in a row from west to east. A run keeps
 // every tile, so a cell that has none holds `no_height`, in half the memory of an optional.
@@ -42,6 +47,13 @@ pub fn Heights.new(cells: [i32?]) -> Heights {
 
 pub fn Tile.bounds(self) -> Range? {
   if self is :coarse(range) { range } else { none }
+}
+
+// Returns the lowest and highest of the heights that this tile gives, if it gives any.
+pub fn Tile.extent(self) -> Range? {
+  :fine(heights) = self else return @bounds()
+  known = heights.cells.filter(height => height != no_height)
+  Range { low: try known.min(), high: Int(try known.max()) }
 }
 
 // Returns what this tile, which covers `square`, says of a cell there, or none if it says nothing.

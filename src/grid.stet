@@ -33,6 +33,8 @@ pub fn Square.quarters(self) -> [Square; 4] {
   ]
 }
 
+pub fn Cell.as_square(self) -> Square { Square { west: @east, south: @north, scale: 0 } }
+
 // Returns the square of this scale that holds the cell. Its corner is at a multiple of its side.
 pub fn Cell.square(self, scale: Scale) -> Square {
   side = 1 << scale

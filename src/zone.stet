@@ -77,9 +77,7 @@ fn whole(value: F64) -> Positive {
 
 // Returns the greatest altitude that anything in this cell may have without entering the zone, or
 // none if the zone doesn't pass over the cell.
-pub fn Zone.floor_at(self, cell: Cell) -> Int? {
-  @floor_over(Square { west: cell.east, south: cell.north, scale: 0 })
-}
+pub fn Zone.floor_at(self, cell: Cell) -> Int? { @floor_over(cell.as_square()) }
 
 // Returns an altitude that the zone stays above everywhere in this square, or none if it's sure to
 // miss the square. The smaller the square, the closer this is to the zone's real underside.
@@ -93,6 +91,11 @@ pub fn Zone.floor_over(self, square: Square) -> Int? {
   offset = max(0, max(across.low, -across.high))
   depth = try @depth(bow, offset)
   @lowest_sight_line(stretch) - scale_up(bow, @length, @diameter) - depth
+}
+
+// Returns how far along the link a cell under the zone begins.
+pub fn Zone.distance_to(self, cell: Cell) -> Int {
+  max(@project(cell.as_square(), @eastward, @northward).low, 0)
 }
 
 data Span { low: Int, high: Int }

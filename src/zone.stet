@@ -19,12 +19,14 @@ pub type Gigahertz = F64 where 0.03 <= it <= 300.0, "must be from 0.03 to 300"
 pub type Percent = Int where 1 <= it <= 100
 pub type KFactor = F64 where 0.1 <= it <= 100.0, "must be from 0.1 to 100"
 
+pub const standard_k_factor: KFactor = 4.0 / 3.0
+
 // The planner's standard for a clear path.
 pub data Criteria {
   // How much of the zone's radius has to be empty.
   clearance: Percent = 100,
   // The air bends radio waves as if the earth's radius were this many times larger.
-  k_factor: KFactor = 4.0 / 3.0,
+  k_factor: KFactor = standard_k_factor,
 }
 
 const light_speed = 299_792_458.0  // metres a second

@@ -7,6 +7,7 @@ import io
 import system
 import ./atlas { Atlas }
 import ./links { BadInput, Link }
+import ./outages { Health, Outages }
 import ./report
 import ./servers
 import ./survey { survey }
@@ -50,7 +51,7 @@ fn main() -> u8 {
 
   // The report says which failed requests mattered, so the client doesn't log them all.
   var atlas = Atlas()
-  findings = with Http = client.new_pool(quiet: true) {
+  findings = with Http = client.new_pool(quiet: true), Health = Outages() {
     survey(candidates.map(link => link.zone), edit atlas, ids => sources.fetch_all(ids))
   }
 

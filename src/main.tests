@@ -147,6 +147,17 @@ test "a hill still blocks a link when the building server is down" {
   })
 }
 
+test "a server that never answers is given up within minutes, however long the link" {
+  with_servers(() => {
+    write_file("masts.csv", "{masts}\nFar,9000,9000,0,30\n")
+    set_peer("terrain", :stall)
+    start = Clock.now()
+    run = check_pairs("D,Far,6\n")
+    expect run.stdout.contains(": unknown. No terrain data") and run.exit_code == 1
+    expect Clock.now() - start < 3m
+  })
+}
+
 test "a tile that fails is tried three times, and one that came malformed isn't asked for again" {
   with_servers(() => {
     path = "/v1/16384/0/0.json"

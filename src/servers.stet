@@ -3,6 +3,7 @@ import error
 import settings
 import tasks
 import web
+import ./outages { Health }
 import ./tiles { Tile, TileId }
 
 pub type Servers { terrain: web.Client, buildings: web.Client }
@@ -32,6 +33,19 @@ pub fn Servers.fetch_all(self, ids: [TileId]) -> List<Tile> {
 }
 
 fn Servers.fetch(self, id: TileId) -> Tile {
+  if Health.is_given_up(id.layer) { return :missing(:failed("the server kept failing")) }
+
+  tile = @request(id)
+  if tile is :missing(:failed(_)) {
+    Health.note_failure(id.layer, Clock.monotonic())
+  } else {
+    Health.note_answer(id.layer)
+  }
+
+  tile
+}
+
+fn Servers.request(self, id: TileId) -> Tile {
   server = match id.layer {
     :terrain => @terrain
     :buildings => @buildings

@@ -9,6 +9,7 @@ import ./atlas { Atlas }
 import ./links { BadInput, Link }
 import ./outages { Health, Outages }
 import ./report
+import ./search { Precision }
 import ./servers
 import ./survey { survey }
 import ./zone { Criteria, KFactor, Percent }
@@ -16,10 +17,11 @@ import ./zone { Criteria, KFactor, Percent }
 // Says which pairs of masts have a clear radio path, and how much higher the others have to be.
 // TERRAIN_URL and BUILDINGS_URL say where the height tiles are.
 data Options {
-  masts: cli.File,           // CSV with the columns name, east, north, ground and height, in metres
-  pairs: cli.File,           // CSV with the columns from, to and ghz
+  masts: cli.File,  // CSV with the columns name, east, north, ground and height, in metres
+  pairs: cli.File,  // CSV with the columns from, to and ghz
   clearance: Percent = 100,  // how much of the first Fresnel zone's radius has to be empty
-  k_factor: KFactor?,        // the earth's effective radius over its real one (default: 4/3)
+  k_factor: KFactor?,  // the earth's effective radius over its real one (default: 4/3)
+  rough: Bool,  // stop once a link is known to be blocked, and give a range for the extra height
 }
 
 Options is cli.Cli {
@@ -49,10 +51,12 @@ fn main() -> u8 {
     return io.report(bad_input, "clearpath: {system.unquoted_line(e.problem)}")
   }
 
+  precision: Precision = if options.rough { :rough } else { :exact }
+
   // The report says which failed requests mattered, so the client doesn't log them all.
   var atlas = Atlas()
   findings = with Http = client.new_pool(quiet: true), Health = Outages() {
-    survey(candidates.map(link => link.zone), edit atlas, ids => sources.fetch_all(ids))
+    survey(candidates.map(link => link.zone), precision, edit atlas, ids => sources.fetch_all(ids))
   }
 
   io.write_stdout(report.text(candidates, findings, atlas)) catch e {

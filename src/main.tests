@@ -102,6 +102,24 @@ test "the clearance and the k-factor change what's needed" {
   })
 }
 
+test "--rough gives a range, which isn't missing data" {
+  with_servers(() => {
+    write_file("masts.csv", "{masts}\nLow,210,410,-5,0\n")
+    Peers.land.blocks.push(Block {
+      layer: :terrain,
+      west: 200,
+      south: 440,
+      width: 1,
+      length: 1,
+      height: 300,
+    })
+
+    run = check_pairs("C,Low,6\nC,D,6\n", "--rough")
+    expect run.stdout.ends_with(" m.\n{open}") and run.stdout.contains(" to 8.")
+    expect run.exit_code == 0 and run.stderr.contains(" 0 fine")
+  })
+}
+
 test "no tile is asked for twice, though many links want it at once" {
   with_servers(() => {
     run = check_pairs("A,B,6\nB,A,6\nA,B,2.4\nE,B,6\nA,C,6\nE,A,6\n".repeat(5))

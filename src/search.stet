@@ -58,16 +58,22 @@ fn Patch.tiles_to_read(self) -> List<TileId> {
 // Asking for a few patches' tiles at once saves round trips, for a few tiles that go unused.
 const patches_at_once = 4
 
+// A rough search ends as soon as the link is shown to be blocked, with a range for the extra
+// height.
+pub type Precision = exact | rough
+
 pub type Search {
   zone: Zone,
+  precision: Precision,
   open: List<Patch> = [],  // sorted, with the next to read at the end
   worst: Obstruction? = none,
   gap: Gap? = none,
-  gap_depth: Int = 0,  // the most that anything in a gap could reach
+  gap_depth: Int = 0,      // the most that anything in a gap could reach
+  skipped_depth: Int = 0,  // the same, for the patches that were left unread
 }
 
-pub fn Search.new(zone: Zone) -> Search {
-  var search = Search { zone }
+pub fn Search.new(zone: Zone, precision: Precision = :exact) -> Search {
+  var search = Search { zone, precision }
   unknown = Surface { terrain: Layer.terrain.unknown(), buildings: Layer.buildings.unknown() }
   search.add_if_doubtful(grid.whole_map, unknown)
   search
@@ -78,12 +84,15 @@ pub fn Search.new(zone: Zone) -> Search {
 pub fn Search.advance(edit self, atlas: Atlas) -> List<TileId> {
   loop {
     patch = copy @open.last() else return []
-    if patch.greatest_depth > @depth() {
-      if not atlas.has_all(patch.tiles_to_read()) { return @wanted() }
+    if @precision is :rough and @worst is none { @try_coarse_bounds(patch) }
+    if not @is_worth_reading(patch) {
+      _ = @open.pop()
+      @skipped_depth = max(@skipped_depth, patch.greatest_depth)
+    } else if atlas.has_all(patch.tiles_to_read()) {
       _ = @open.pop()
       @read(patch, atlas)
     } else {
-      _ = @open.pop()
+      return @wanted()
     }
   }
 }
@@ -91,7 +100,7 @@ pub fn Search.advance(edit self, atlas: Atlas) -> List<TileId> {
 pub fn Search.finding(self) -> Finding {
   require @open.is_empty()
 
-  enough = max(@depth(), @gap_depth)
+  enough = max(@depth(), max(@gap_depth, @skipped_depth))
   Finding {
     worst: @worst,
     gap: if @gap_depth > @depth() { @gap } else { none },
@@ -102,9 +111,26 @@ pub fn Search.finding(self) -> Finding {
 // The depth of the worst obstruction so far.
 fn Search.depth(self) -> Int { @worst?.depth else 0 }
 
+fn Search.is_worth_reading(self, patch: Patch) -> Bool {
+  if @precision is :rough and @worst is not none { return patch.greatest_depth == unlimited }
+  patch.greatest_depth > @depth()
+}
+
+// Sees whether the coarse tiles' lowest points block the link, before a fine tile is fetched.
+fn Search.try_coarse_bounds(edit self, patch: Patch) {
+  square = patch.square
+  if square.scale > tiles.fine_scale { return }
+  for north in square.south..square.south + square.side() {
+    for east in square.west..square.west + square.side() {
+      cell = Cell { east, north }
+      if @zone.floor_at(cell) is some(floor) { @note_obstruction(cell, patch.surface, floor) }
+    }
+  }
+}
+
 fn Search.wanted(self) -> List<TileId> {
   @open.last_items(patches_at_once)
-    .filter(patch => patch.greatest_depth > @depth())
+    .filter(patch => @is_worth_reading(patch))
     .flat_map(patch => patch.tiles_to_read())
 }
 

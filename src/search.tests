@@ -82,6 +82,23 @@ test "with no tiles at all, nothing is clear, however high it is" {
   expect run(Search(high), _ => :missing(:not_on_server)).0.verdict() == :unknown
 }
 
+test "a rough search fetches no fine tile on a mountain that coarse tiles show" {
+  mountain = Block {
+    layer: :terrain,
+    west: 700,
+    south: -500,
+    width: 900,
+    length: 900,
+    height: 9000,
+  }
+
+  summit = Block { ..mountain, west: 1100, south: 120, width: 1, length: 1, height: 9500 }
+  land = Landscape { blocks: [mountain, summit] }
+  (finding, fetched) = run(Search(two_kilometres(), :rough), id => land.tile(id))
+  expect finding.worst?.depth == 9000 - 2494 and finding.enough == 9500 - 2494
+  expect finding.gap is none and fine_corners(fetched).is_empty()
+}
+
 // ## Against reading every tile
 
 data Case { land: Landscape, start: zone.Antenna, end: zone.Antenna, frequency: F64, lost: Int }
@@ -166,6 +183,17 @@ test "skipping tiles gives the same answer as reading them all, even if some are
   if finding.gap is some(gap) {
     expect case.tile(gap.tile).range_at(gap.tile.square, gap.cell) is none
   }
+}
+
+test "a rough search gives the same verdict, and a range around the exact height" (seed: u64) {
+  set_time_limit(120s)
+  case = random_case(seed)
+  (exact, _) = run(Search(case.zone()), id => case.tile(id))
+  (rough, _) = run(Search(case.zone(), :rough), id => case.tile(id))
+  expect rough.verdict() == exact.verdict()
+  expect (rough.worst?.depth else 0) <= (exact.worst?.depth else 0)
+  expect (rough.enough is none) == (exact.enough is none)
+  expect (rough.enough else 0) >= (exact.enough else 0)
 }
 
 test "the extra height clears the link, and a centimetre less doesn't" (seed: u64) {

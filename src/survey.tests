@@ -25,7 +25,7 @@ test "links share tiles, and each gets the answer that it would get alone" (rout
   land = town()
   zones = routes.map(route => route.zone())
   var atlas = Atlas(), fetched = Set<TileId>()
-  findings = survey(zones, edit atlas, ids => {
+  findings = survey(zones, :exact, edit atlas, ids => {
     for id in ids { expect fetched.add(id) }
     ids.map(id => land.tile(id))
   })
@@ -33,7 +33,7 @@ test "links share tiles, and each gets the answer that it would get alone" (rout
   expect findings.size == zones.size
   for at, zone in zones {
     var own = Atlas()
-    expect survey([zone], edit own, ids => ids.map(id => land.tile(id))) == [findings[at]]
+    expect survey([zone], :exact, edit own, ids => ids.map(id => land.tile(id))) == [findings[at]]
   }
 }
 
@@ -49,7 +49,7 @@ test "a coarse tile that one link shows to be wrong clears no other link" {
   past_house = Zone(antenna(100, 104, 20), antenna(900, 104, 20), 6.0, Criteria {})
   past_tower = Zone(antenna(100, 904, 50), antenna(900, 904, 50), 6.0, Criteria {})
   var atlas = Atlas(), fetched = Set<TileId>()
-  findings = survey([past_tower, past_house], edit atlas, ids => {
+  findings = survey([past_tower, past_house], :exact, edit atlas, ids => {
     for id in ids { expect fetched.add(id) }
     ids.map(stale_tile)
   })
@@ -70,7 +70,7 @@ test "a fine tile that's above or below the coarse bounds overrules them" {
 
   link = Zone(antenna(100, 100, 30), antenna(900, 100, 30), 6.0, Criteria {})
   var atlas = Atlas()
-  findings = survey([link], edit atlas, ids => ids.map(id => {
+  findings = survey([link], :exact, edit atlas, ids => ids.map(id => {
     if id.layer == :terrain and id.square.scale > 6 {
       return :coarse(tiles.Range { low: 4000, high: 5000 })
     }

@@ -10,8 +10,6 @@ pub fn Atlas.tile(self, layer: Layer, square: Square) -> read Tile? {
   @tiles.get(TileId { layer, square })
 }
 
-pub fn Atlas.has_all(self, ids: [TileId]) -> Bool { ids.all(id => @tiles.has(id)) }
-
 // Adds the wanted tiles that aren't here yet. `fetch` returns a tile for each id, in order.
 pub fn Atlas.load(edit self, wanted: [TileId], fetch: fn([TileId]) -> List<Tile>) {
   absent = Set.of(wanted.filter(id => not @tiles.has(id))).keys()

@@ -35,6 +35,13 @@ data Surface { terrain: Range, buildings: Range }
 // The greatest depth of a place where nothing limits the heights.
 const unlimited = Int.max_value()
 
+fn Surface.range(self, layer: Layer) -> Range {
+  match layer {
+    :terrain => @terrain
+    :buildings => @buildings
+  }
+}
+
 fn Surface.least_depth(self, floor: Int) -> Int { @terrain.low + @buildings.low - floor }
 
 fn Surface.greatest_depth(self, floor: Int) -> Int {
@@ -44,16 +51,7 @@ fn Surface.greatest_depth(self, floor: Int) -> Int {
 }
 
 // A doubtful square, with what the larger tiles say of it. Its own tiles haven't been read yet.
-data Patch { square: Square, surface: Surface, greatest_depth: Int }
-
-// A layer that's known to be level, as where there are no buildings, needs no finer tiles.
-fn Patch.tiles_to_read(self) -> List<TileId> {
-  var ids = List<TileId>()
-  if @square.scale > tiles.coarsest_scale { return ids }
-  if not @surface.terrain.is_exact() { ids.push(TileId { layer: :terrain, square: @square }) }
-  if not @surface.buildings.is_exact() { ids.push(TileId { layer: :buildings, square: @square }) }
-  ids
-}
+data Patch { square: Square, surface: Surface, floor: Int, greatest_depth: Int }
 
 // Asking for a few patches' tiles at once saves round trips, for a few tiles that go unused.
 const patches_at_once = 4
@@ -88,11 +86,11 @@ pub fn Search.advance(edit self, atlas: Atlas) -> List<TileId> {
     if not @is_worth_reading(patch) {
       _ = @open.pop()
       @skipped_depth = max(@skipped_depth, patch.greatest_depth)
-    } else if atlas.has_all(patch.tiles_to_read()) {
+    } else if @tiles_to_fetch(patch, atlas).is_empty() {
       _ = @open.pop()
       @read(patch, atlas)
     } else {
-      return @wanted()
+      return @wanted(atlas)
     }
   }
 }
@@ -128,10 +126,32 @@ fn Search.try_coarse_bounds(edit self, patch: Patch) {
   }
 }
 
-fn Search.wanted(self) -> List<TileId> {
+fn Search.wanted(self, atlas: Atlas) -> List<TileId> {
   @open.last_items(patches_at_once)
     .filter(patch => @is_worth_reading(patch))
-    .flat_map(patch => patch.tiles_to_read())
+    .flat_map(patch => @tiles_to_fetch(patch, atlas))
+}
+
+fn Search.tiles_to_fetch(self, patch: Patch, atlas: Atlas) -> List<TileId> {
+  Layer.all
+    .filter(layer => @needs(patch, layer, atlas) and atlas.tile(layer, patch.square) is none)
+    .map(layer => TileId { layer, square: patch.square })
+}
+
+// Returns whether this layer's tile for the patch could change the finding.
+fn Search.needs(self, patch: Patch, layer: Layer, atlas: Atlas) -> Bool {
+  own = patch.surface.range(layer)
+  other = patch.surface.range(layer.other())
+
+  // A layer that's level, as where there are no buildings, has no more detail to give.
+  if patch.square.scale > tiles.coarsest_scale or own.is_exact() { return false }
+  if patch.square.scale > tiles.fine_scale or other.high is not none { return true }
+
+  // Nothing is known of the other layer. Unless its fine tile comes, this layer can't clear the
+  // patch, and matters only if it could block the link by itself.
+  high = own.high else return true
+  high + other.low - patch.floor > @depth()
+    or atlas.tile(layer.other(), patch.square) is some(:fine(_))
 }
 
 fn Search.add_if_doubtful(edit self, square: Square, surface: Surface) {
@@ -140,7 +160,7 @@ fn Search.add_if_doubtful(edit self, square: Square, surface: Surface) {
   if greatest_depth <= @depth() { return }
 
   at = @open.partition_point(patch => patch.greatest_depth <= greatest_depth)
-  @open.insert(at, Patch { square, surface, greatest_depth })
+  @open.insert(at, Patch { square, surface, floor, greatest_depth })
 }
 
 // Where a tile is missing, the larger tiles' bounds still hold, and smaller tiles may be there.
@@ -190,7 +210,9 @@ fn Search.note_gap(edit self, square: Square, cell: Cell, surface: Surface, floo
   depth = surface.greatest_depth(floor)
   if depth <= max(@depth(), @gap_depth) { return }
 
-  layer: Layer = if surface.terrain.is_exact() { :buildings } else { :terrain }
+  lacks_buildings = surface.terrain.is_exact()
+    or (surface.terrain.high is not none and surface.buildings.high is none)
+  layer: Layer = if lacks_buildings { :buildings } else { :terrain }
   @gap = Gap { cell, tile: TileId { layer, square } }
   @gap_depth = depth
 }

@@ -77,6 +77,18 @@ test "one unsurveyed cell under the zone leaves the link unknown, and one beside
   expect survey_of([house(1100, 120, none)]).0.verdict() == :clear
 }
 
+test "where a layer has no data, the other's fine tiles are fetched only if they could block" {
+  (present, absent) = each((Layer.terrain, Layer.buildings), (Layer.buildings, Layer.terrain))
+  bump = Block { ..house(1100, 100, 500), layer: present }
+  land = Landscape { blocks: [bump] }
+  (finding, fetched) = run(Search(two_kilometres()), id => {
+    if id.layer == absent { :missing(:not_on_server) } else { land.tile(id) }
+  })
+
+  expect finding.verdict() == :unknown and finding.gap?.tile.layer == absent
+  expect fine_corners(fetched.filter(id => id.layer == present)).is_empty()
+}
+
 test "with no tiles at all, nothing is clear, however high it is" {
   high = Zone(antenna(0, 0, 11_000), antenna(500, 0, 11_000), 6.0, Criteria {})
   expect run(Search(high), _ => :missing(:not_on_server)).0.verdict() == :unknown
@@ -174,13 +186,14 @@ fn read_everything(case: Case) -> (Int, Int?) {
 test "skipping tiles gives the same answer as reading them all, even if some are lost" (seed: u64) {
   set_time_limit(120s)
   case = random_case(seed)
-  (finding, _) = run(Search(case.zone()), id => case.tile(id))
+  (finding, fetched) = run(Search(case.zone()), id => case.tile(id))
   (least, greatest) = read_everything(case)
   expect (finding.worst?.depth else 0) == least and finding.enough == greatest
   expect (finding.verdict() == :clear) == (greatest == 0)
   expect (finding.verdict() == :blocked) == (least > 0)
   expect (finding.gap is none) == (greatest == least)
   if finding.gap is some(gap) {
+    expect fetched.has(gap.tile)
     expect case.tile(gap.tile).range_at(gap.tile.square, gap.cell) is none
   }
 }

@@ -10,6 +10,11 @@ pub table Layer | lowest: Int | highest: Int {
   buildings     | 0           | 200_000
 }
 
+pub table Layer.other(self) -> Layer {
+  :terrain   => :buildings
+  :buildings => :terrain
+}
+
 // A fine tile is 64 m wide. Coarse tiles are from 128 m to 16,384 m wide.
 pub const fine_scale = 6
 pub const coarsest_scale = 14

@@ -4,13 +4,15 @@
 // The map reaches this many metres from the origin each way, which holds any national grid.
 pub const reach = 1 << 26
 
+pub type Metre = Int where -reach <= it < reach
 pub type Scale = Int where 0 <= it <= 27
 
 // The square whose south-west corner is at (west, south), and whose side is 2^scale metres.
-pub data Square { west: Int, south: Int, scale: Scale }
+pub data Square { west: Metre, south: Metre, scale: Scale }
+  where west + (1 << scale) <= reach and south + (1 << scale) <= reach
 
 // The square metre whose south-west corner is here.
-pub data Cell { east: Int, north: Int }
+pub data Cell { east: Metre, north: Metre }
 
 pub const whole_map = Square { west: -reach, south: -reach, scale: 27 }
 
@@ -22,6 +24,17 @@ pub fn Square.has(self, cell: Cell) -> Bool {
 
 pub fn Square.quarters(self) -> [Square; 4] {
   require @scale > 0
+  claim every cell: Cell {
+    if @has(cell) {
+      any quarter in result { quarter.has(cell) }
+    }
+  }
+
+  claim every quarter in result {
+    every cell: Cell {
+      if quarter.has(cell) { @has(cell) }
+    }
+  }
 
   scale = @scale - 1
   half = 1 << scale

@@ -29,7 +29,7 @@ fn survey_of(blocks: [Block]) -> (Finding, List<TileId>) {
   run(Search(two_kilometres()), id => land.tile(id))
 }
 
-fn fine_corners(ids: [TileId]) -> List<(Int, Int)> {
+fn fine_corners(ids: [TileId]) -> List<(grid.Metre, grid.Metre)> {
   ids.filter(id => id.square.scale == 6).map(id => (id.square.west, id.square.south)).sorted()
 }
 

@@ -2,6 +2,8 @@
 //
 // Lengths here are whole centimetres, and each rounding makes the zone larger. So a coarse square
 // and the cells in it can't disagree through rounding, as they could with floats.
+part proofs/zone
+
 import ./grid { Cell, Square }
 
 pub const max_coordinate_metres = 60_000_000
@@ -32,20 +34,25 @@ pub data Criteria {
 const light_speed = 299_792_458.0  // metres a second
 const earth_diameter = 1_274_200_000.0
 
-type Positive = Int where it > 0
+// These ranges follow from the limits above, and show that the arithmetic can't overflow.
+type Length = Int where 1 <= it <= max_length_metres * 100
+type Step = Int where -max_length_metres * 100 <= it <= max_length_metres * 100
+type SlantLength = Int where 1 <= it <= 51_000_000
+type Girth = Int where 1 <= it <= 130_000_000_000
+type Diameter = Int where it >= 1
 
 pub type Zone {
   start: Antenna,
   // From the first antenna to the second.
-  eastward: Int,
-  northward: Int,
-  rise: Int,
-  pub readonly length: Positive,  // on the map
-  slant_length: Positive,
+  eastward: Step,
+  northward: Step,
+  rise: Step,
+  pub readonly length: Length,  // on the map
+  slant_length: SlantLength,
   // The zone's radius squared is this times the `bow`, over 10,000.
-  girth: Positive,
+  girth: Girth,
   // The earth's diameter, as radio waves see it.
-  diameter: Positive,
+  diameter: Diameter,
 }
 
 pub type BadLength = too_short | too_long
@@ -73,26 +80,29 @@ pub fn Zone.new(start: Antenna, end: Antenna, frequency: Gigahertz, criteria: Cr
   }
 }
 
-fn whole(value: F64) -> Positive {
-  value.to_int(low: 1) else panic("a link's sizes are positive")
-}
+fn whole(value: F64) -> Int { value.to_int() else panic("a link's sizes are finite") }
+
+pub type Floor = Int where -(1 << 61) <= it <= 1 << 61
 
 // Returns the greatest altitude that anything in this cell may have without entering the zone, or
 // none if the zone doesn't pass over the cell.
-pub fn Zone.floor_at(self, cell: Cell) -> Int? { @floor_over(cell.as_square()) }
+pub fn Zone.floor_at(self, cell: Cell) -> Floor? {
+  claim never panics
+
+  @floor_over(cell.as_square())
+}
 
 // Returns an altitude that the zone stays above everywhere in this square, or none if it's sure to
 // miss the square. The smaller the square, the closer this is to the zone's real underside.
-pub fn Zone.floor_over(self, square: Square) -> Int? {
+pub fn Zone.floor_over(self, square: Square) -> Floor? {
+  claim never panics
+
   along = @project(square, @eastward, @northward)
   across = @project(square, @northward, -@eastward)
   if along.high < 0 or along.low > @length { return none }
 
   stretch = Span { low: max(along.low, 0), high: min(along.high, @length) }
-  bow = widest_bow(stretch, @length)
-  offset = max(0, max(across.low, -across.high))
-  depth = try @depth(bow, offset)
-  @lowest_sight_line(stretch) - scale_up(bow, @length, @diameter) - depth
+  @floor_along(stretch, max(0, max(across.low, -across.high)))
 }
 
 // Returns how far along the link a cell under the zone begins.
@@ -100,42 +110,101 @@ pub fn Zone.distance_to(self, cell: Cell) -> Int {
   max(@project(cell.as_square(), @eastward, @northward).low, 0)
 }
 
-data Span { low: Int, high: Int }
+data Span { low: Int, high: Int } where -(1 << 61) <= low <= high <= 1 << 61
 
 // Returns how far the square lies from the first antenna, in a direction that's given as a vector
 // of the link's own length.
-fn Zone.project(self, square: Square, eastward: Int, northward: Int) -> Span {
-  x = products(square.west * 100 - @start.east, square.side() * 100, eastward)
-  y = products(square.south * 100 - @start.north, square.side() * 100, northward)
+fn Zone.project(self, square: Square, eastward: Step, northward: Step) -> Span {
+  claim never panics
+
+  west = square.west * 100 - @start.east
+  south = square.south * 100 - @start.north
+  x = products(west, west + square.side() * 100, eastward)
+  y = products(south, south + square.side() * 100, northward)
   Span { low: (x.low + y.low).floor_div(@length), high: (x.high + y.high).ceil_div(@length) }
 }
 
-// Returns the range of `n * factor`, for n from `first` to `first + width`.
-fn products(first: Int, width: Int, factor: Int) -> Span {
-  a = first * factor
-  b = (first + width) * factor
-  Span { low: min(a, b), high: max(a, b) }
+// From an antenna to anywhere on the map.
+type Displacement = Int where -(1 << 34) <= it <= 1 << 34
+
+// Returns the range of `n * factor`, for n from `first` to `last`.
+fn products(first: Displacement, last: Displacement, factor: Step) -> Span {
+  claim never panics
+  claim -(1 << 60) <= result.low and result.high <= 1 << 60
+
+  Span { low: min(first * factor, last * factor), high: max(first * factor, last * factor) }
+}
+
+// The same as `floor_over`, for a stretch of the link, at `offset` or more to one side of it.
+fn Zone.floor_along(self, stretch: Span, offset: Int) -> Floor? {
+  require 0 <= stretch.low and stretch.high <= @length and offset >= 0
+  claim never panics
+
+  bow = widest_bow(stretch, @length)
+  depth = try @depth(bow, offset)
+  @lowest_sight_line(stretch) - @bulge(bow) - depth
 }
 
 // At distances d1 and d2 from the ends of a link, its bow is d1 * d2 / (d1 + d2). Both the earth's
 // bulge and the square of the zone's radius are in proportion to it. It's greatest at the middle.
-fn widest_bow(stretch: Span, length: Positive) -> Int {
+type Bow = Int where 0 <= it <= max_length_metres * 100
+
+fn widest_bow(stretch: Span, length: Length) -> Bow {
+  require 0 <= stretch.low and stretch.high <= length
+  claim never panics
+
   at = min(max(length / 2, stretch.low), stretch.high)
   (at * (length - at)).ceil_div(length)
 }
 
+fn Zone.bulge(self, bow: Bow) -> Int {
+  claim never panics
+  claim 0 <= result <= 1 << 58
+
+  (bow * @length).ceil_div(@diameter)
+}
+
 // Returns how far the zone hangs below the line of sight, `offset` to one side of that line, or
 // none if it isn't that wide. A vertical cut through a sloping zone is deeper than its radius.
-fn Zone.depth(self, bow: Int, offset: Int) -> Int? {
-  radius_squared = scale_up(bow, @girth, 10_000)
+fn Zone.depth(self, bow: Bow, offset: Int) -> Int? {
+  require offset >= 0
+  claim never panics
+  claim if result is some(depth) { 0 <= depth <= 1 << 58 }
+
+  radius_squared = (bow * @girth).ceil_div(10_000)
   if offset > radius_squared.isqrt() { return none }
-  scale_up((radius_squared - offset * offset).isqrt() + 1, @slant_length, @length)
+  below = (radius_squared - offset * offset).isqrt() + 1
+  (below * @slant_length).ceil_div(@length)
 }
 
 fn Zone.lowest_sight_line(self, stretch: Span) -> Int {
-  @start.altitude + products(stretch.low, stretch.high - stretch.low, @rise).low.floor_div(@length)
+  require 0 <= stretch.low and stretch.high <= @length
+  claim never panics
+  claim -(1 << 60) + @start.altitude <= result <= (1 << 60) + @start.altitude
+
+  @start.altitude + products(stretch.low, stretch.high, @rise).low.floor_div(@length)
 }
 
-fn scale_up(value: Int, numerator: Positive, denominator: Positive) -> Int {
-  (value * numerator).ceil_div(denominator)
+// Nothing that's under a square's floor can reach the zone in any cell of that square.
+pub proof fn floor_bounds_its_cells(zone: Zone, square: Square, cell: Cell) {
+  require square.has(cell)
+  claim if zone.floor_at(cell) is some(floor) {
+    zone.floor_over(square) is some(lower) and lower <= floor
+  }
+
+  projection_grows(zone, square, cell, zone.eastward, zone.northward)
+  projection_grows(zone, square, cell, zone.northward, -zone.eastward)
+  along = zone.project(square, zone.eastward, zone.northward)
+  across = zone.project(square, zone.northward, -zone.eastward)
+  cell_along = zone.project(cell.as_square(), zone.eastward, zone.northward)
+  cell_across = zone.project(cell.as_square(), zone.northward, -zone.eastward)
+  if cell_along.high >= 0 and cell_along.low <= zone.length {
+    floor_falls(
+      zone,
+      Span { low: max(along.low, 0), high: min(along.high, zone.length) },
+      max(0, max(across.low, -across.high)),
+      Span { low: max(cell_along.low, 0), high: min(cell_along.high, zone.length) },
+      max(0, max(cell_across.low, -cell_across.high)),
+    )
+  }
 }

@@ -1,0 +1,101 @@
+// Each part of a floor's arithmetic can only lower it when the square grows.
+part of zone
+
+spec fn Span.holds(self, inner: Span) -> Bool { @low <= inner.low and inner.high <= @high }
+
+proof fn quotients_grow(small: Int, large: Int, divisor: Int) {
+  require small <= large, divisor > 0
+  claim small.floor_div(divisor) <= large.floor_div(divisor)
+  claim small.ceil_div(divisor) <= large.ceil_div(divisor)
+}
+
+proof fn root_grows(small: Int, large: Int) {
+  require 0 <= small <= large <= Int.max_value()
+  claim small.isqrt() <= large.isqrt()
+}
+
+proof fn products_grow(
+  a: Displacement,
+  b: Displacement,
+  c: Displacement,
+  d: Displacement,
+  factor: Step,
+) {
+  require a <= b <= c <= d
+  claim products(a, d, factor).holds(products(b, c, factor))
+}
+
+proof fn projection_grows(zone: Zone, square: Square, cell: Cell, eastward: Step, northward: Step) {
+  require square.has(cell)
+  claim zone.project(square, eastward, northward)
+    .holds(zone.project(cell.as_square(), eastward, northward))
+
+  west = square.west * 100 - zone.start.east
+  south = square.south * 100 - zone.start.north
+  x = cell.east * 100 - zone.start.east
+  y = cell.north * 100 - zone.start.north
+  side = square.side() * 100
+  products_grow(west, x, x + 100, west + side, eastward)
+  products_grow(south, y, y + 100, south + side, northward)
+  quotients_grow(
+    products(west, west + side, eastward).low + products(south, south + side, northward).low,
+    products(x, x + 100, eastward).low + products(y, y + 100, northward).low,
+    zone.length,
+  )
+  quotients_grow(
+    products(x, x + 100, eastward).high + products(y, y + 100, northward).high,
+    products(west, west + side, eastward).high + products(south, south + side, northward).high,
+    zone.length,
+  )
+}
+
+proof fn bow_grows(outer: Span, inner: Span, length: Length) {
+  require outer.holds(inner), 0 <= outer.low, outer.high <= length
+  claim widest_bow(inner, length) <= widest_bow(outer, length)
+
+  near = min(max(length / 2, outer.low), outer.high)
+  far = min(max(length / 2, inner.low), inner.high)
+  prove (near - far) * (length - near - far) >= 0
+  quotients_grow(far * (length - far), near * (length - near), length)
+}
+
+proof fn depth_grows(zone: Zone, wide: Bow, near: Int, narrow: Bow, far: Int) {
+  require narrow <= wide, 0 <= near <= far <= Int.max_value()
+  claim if zone.depth(narrow, far) is some(shallow) {
+    zone.depth(wide, near) is some(deep) and shallow <= deep
+  }
+
+  quotients_grow(narrow * zone.girth, wide * zone.girth, 10_000)
+  small = (narrow * zone.girth).ceil_div(10_000)
+  large = (wide * zone.girth).ceil_div(10_000)
+  root_grows(small, large)
+  if far <= small.isqrt() {
+    prove near * near <= far * far <= small
+    root_grows(small - far * far, large - near * near)
+    quotients_grow(
+      ((small - far * far).isqrt() + 1) * zone.slant_length,
+      ((large - near * near).isqrt() + 1) * zone.slant_length,
+      zone.length,
+    )
+  }
+}
+
+proof fn floor_falls(zone: Zone, outer: Span, near: Int, inner: Span, far: Int) {
+  require outer.holds(inner), 0 <= outer.low, outer.high <= zone.length
+  require 0 <= near <= far <= Int.max_value()
+  claim if zone.floor_along(inner, far) is some(floor) {
+    zone.floor_along(outer, near) is some(lower) and lower <= floor
+  }
+
+  wide = widest_bow(outer, zone.length)
+  narrow = widest_bow(inner, zone.length)
+  bow_grows(outer, inner, zone.length)
+  depth_grows(zone, wide, near, narrow, far)
+  quotients_grow(narrow * zone.length, wide * zone.length, zone.diameter)
+  products_grow(outer.low, inner.low, inner.high, outer.high, zone.rise)
+  quotients_grow(
+    products(outer.low, outer.high, zone.rise).low,
+    products(inner.low, inner.high, zone.rise).low,
+    zone.length,
+  )
+}

@@ -6,12 +6,35 @@ pub type Atlas { pub readonly tiles: Map<TileId, Tile> }
 
 pub fn Atlas.new() -> Atlas { Atlas { tiles: Map() } }
 
+// What might really be at a cell. The claims speak of every spot that the tiles allow, so where
+// data is missing they have to hold for any height at all.
+pub data Spot { cell: Cell, terrain: Int, building: Int }
+
+pub spec fn Spot.height(self, layer: Layer) -> Int {
+  if layer is :terrain { @terrain } else { @building }
+}
+
+pub spec fn Spot.is_possible(self) -> Bool { @terrain >= Layer.terrain.lowest and @building >= 0 }
+
+pub spec fn Atlas.allows(self, spot: Spot) -> Bool {
+  spot.is_possible() and every id, tile in @tiles {
+    if id.square.has(spot.cell) and tile.range_at(spot.cell) is some(range) {
+      range.has(spot.height(id.layer))
+    }
+  }
+}
+
 pub fn Atlas.tile(self, layer: Layer, square: Square) -> read Tile? {
   @tiles.get(TileId { layer, square })
 }
 
 // Adds the wanted tiles that aren't here yet. `fetch` returns a tile for each id, in order.
 pub fn Atlas.load(edit self, wanted: [TileId], fetch: fn([TileId]) -> List<Tile>) {
+  claim every id, tile in old @tiles { @tiles.get(id) == tile }
+  claim every spot: Spot {
+    if @allows(spot) { (old self).allows(spot) }
+  }
+
   absent = Set.of(wanted.filter(id => not @tiles.has(id))).keys()
   for at, tile in take fetch(absent) { @tiles[absent[at]] = tile }
 }
@@ -19,6 +42,8 @@ pub fn Atlas.load(edit self, wanted: [TileId], fetch: fn([TileId]) -> List<Tile>
 // Marks a coarse tile as missing if a smaller tile inside it goes beyond its bounds, as happens
 // when a server's coarse tiles are out of date. Returns whether there were any.
 pub fn Atlas.discard_contradicted(edit self) -> Bool {
+  claim result or identical(self, old self)
+
   contradicted = @contradicted()
   for id in contradicted { @tiles[id] = :missing(:contradicted) }
   not contradicted.is_empty()

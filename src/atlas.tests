@@ -6,7 +6,7 @@ fn id_at(column: Int) -> TileId {
 
 fn tile_for(id: TileId) -> Tile {
   if id.square.west == 0 { return :missing(:not_on_server) }
-  :coarse(tiles.Range { low: id.square.west, high: 1000 })
+  :coarse(tiles.Range { low: i32(id.square.west), high: 1000 })
 }
 
 test "each wanted tile is fetched once, and kept under its own id" (rounds: List<List<Column>>) {

@@ -53,7 +53,7 @@ pub fn Landscape.tile(self, id: TileId) -> Tile {
     }
   }
 
-  :coarse(Range { low, high })
+  :coarse(Range { low: i32(low), high: i32(high) })
 }
 
 fn list_of(first: Int, second: Int) -> List<Int> { [first, second] }

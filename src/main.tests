@@ -40,13 +40,13 @@ fn tile_json(land: Landscape, id: TileId) -> Text? {
 
   heights = List.filled_by(4096, i => {
     cell = Cell { east: id.square.west + i % 64, north: id.square.south + i / 64 }
-    in_metres(tile.range_at(id.square, cell)?.low)
+    in_metres(tile.range_at(cell)?.low)
   })
 
   "\{\"heights\": [{heights.join(",")}]\}"
 }
 
-fn in_metres(height: Int?) -> Text { "{F64(height else return "null") / 100.0}" }
+fn in_metres(height: i32?) -> Text { "{F64(height else return "null") / 100.0}" }
 
 // A hill lies between A and B, and a tower between A and C. Nobody has surveyed a yard near E.
 with Peers = TileServers {

@@ -3,10 +3,12 @@
 // or can't beat an obstruction that was already found.
 //
 // A search fetches nothing itself. It pauses and names the tiles that it needs.
-import ./atlas { Atlas }
+part proofs/search
+
+import ./atlas { Atlas, Spot }
 import ./grid { Cell, Square }
 import ./tiles { Layer, Range, TileId }
-import ./zone { Zone }
+import ./zone { Floor, Zone }
 
 // Something that certainly reaches `depth` above the zone's floor, so that both masts have to rise
 // by at least that much. Where a height isn't known exactly, it's the least that it could be.
@@ -29,6 +31,24 @@ pub fn Finding.verdict(self) -> Verdict {
   if @worst is not none { :blocked } else if @enough == 0 { :clear } else { :unknown }
 }
 
+// The spot reaches no further into the zone than `enough`, and if it's where the obstruction is, at
+// least as far as that.
+pub spec fn Finding.is_true_of(self, zone: Zone, spot: Spot) -> Bool {
+  (if @enough is some(enough) { stays_within(zone, spot, enough) })
+    and (if @worst is some(worst) and worst.cell == spot.cell { reaches(zone, spot, worst.depth) })
+}
+
+pub spec fn stays_within(zone: Zone, spot: Spot, depth: Int) -> Bool {
+  if zone.floor_at(spot.cell) is some(floor) { spot.terrain + spot.building <= floor + depth }
+}
+
+pub spec fn reaches(zone: Zone, spot: Spot, depth: Int) -> Bool {
+  zone.floor_at(spot.cell) is some(floor) and spot.terrain + spot.building >= floor + depth > floor
+}
+
+// The least and the greatest extra height are the same.
+pub spec fn Finding.is_exact(self) -> Bool { @enough == (@worst?.depth else 0) }
+
 // What's known of the heights in a square.
 data Surface { terrain: Range, buildings: Range }
 
@@ -42,16 +62,16 @@ fn Surface.range(self, layer: Layer) -> Range {
   }
 }
 
-fn Surface.least_depth(self, floor: Int) -> Int { @terrain.low + @buildings.low - floor }
+fn Surface.least_depth(self, floor: Floor) -> Int { Int(@terrain.low) + @buildings.low - floor }
 
-fn Surface.greatest_depth(self, floor: Int) -> Int {
+fn Surface.greatest_depth(self, floor: Floor) -> Int {
   terrain = @terrain.high else return unlimited
   buildings = @buildings.high else return unlimited
-  terrain + buildings - floor
+  Int(terrain) + buildings - floor
 }
 
 // A doubtful square, with what the larger tiles say of it. Its own tiles haven't been read yet.
-data Patch { square: Square, surface: Surface, floor: Int, greatest_depth: Int }
+data Patch { square: Square, surface: Surface, floor: Floor, greatest_depth: Int }
 
 // Asking for a few patches' tiles at once saves round trips, for a few tiles that go unused.
 const patches_at_once = 4
@@ -61,16 +81,26 @@ const patches_at_once = 4
 pub type Precision = exact | rough
 
 pub type Search {
-  zone: Zone,
-  precision: Precision,
+  pub readonly zone: Zone,
+  pub readonly precision: Precision,
   open: List<Patch> = [],  // sorted, with the next to read at the end
   worst: Obstruction? = none,
   gap: Gap? = none,
   gap_depth: Int = 0,      // the most that anything in a gap could reach
   skipped_depth: Int = 0,  // the same, for the patches that were left unread
 }
+  claim every patch in @open { patch.is_measured_against(@zone) }
+  claim if @worst is some(worst) { 0 < worst.depth < unlimited }
+  claim @gap_depth == 0 or @gap is not none
+  claim if @precision is :exact { @skipped_depth <= (@worst?.depth else 0) }
+  claim every method { @zone == old @zone and @precision == old @precision }
 
 pub fn Search.new(zone: Zone, precision: Precision = :exact) -> Search {
+  claim result.zone == zone and result.precision == precision
+  claim every spot: Spot {
+    if spot.is_possible() { result.accounts_for(spot) }
+  }
+
   var search = Search { zone, precision }
   unknown = Surface { terrain: Layer.terrain.unknown(), buildings: Layer.buildings.unknown() }
   search.add_if_doubtful(grid.whole_map, unknown)
@@ -80,12 +110,19 @@ pub fn Search.new(zone: Zone, precision: Precision = :exact) -> Search {
 // Goes as far as the atlas allows, and returns the tiles to add to it before the next call. If
 // there are none, the search is over.
 pub fn Search.advance(edit self, atlas: Atlas) -> List<TileId> {
+  claim every spot: Spot {
+    if atlas.allows(spot) and (old self).accounts_for(spot) { @accounts_for(spot) }
+  }
+
   loop {
+    invariant every spot: Spot {
+      if atlas.allows(spot) and (old self).accounts_for(spot) { @accounts_for(spot) }
+    }
+
     patch = copy @open.last() else return []
     if @precision is :rough and @worst is none { @try_coarse_bounds(patch) }
     if not @is_worth_reading(patch) {
-      _ = @open.pop()
-      @skipped_depth = max(@skipped_depth, patch.greatest_depth)
+      @skip(patch)
     } else if @tiles_to_fetch(patch, atlas).is_empty() {
       _ = @open.pop()
       @read(patch, atlas)
@@ -97,6 +134,11 @@ pub fn Search.advance(edit self, atlas: Atlas) -> List<TileId> {
 
 pub fn Search.finding(self) -> Finding {
   require @open.is_empty()
+  claim every spot: Spot {
+    if @accounts_for(spot) { result.is_true_of(@zone, spot) }
+  }
+
+  claim if @precision is :exact and result.gap is none { result.is_exact() }
 
   enough = max(@depth(), max(@gap_depth, @skipped_depth))
   Finding {
@@ -114,8 +156,30 @@ fn Search.is_worth_reading(self, patch: Patch) -> Bool {
   patch.greatest_depth > @depth()
 }
 
+fn Search.skip(edit self, patch: Patch) {
+  proved require @open.last() == patch and not @is_worth_reading(patch)
+  claim every spot: Spot {
+    if (old self).accounts_for(spot) { @accounts_for(spot) }
+  }
+
+  proof floor_bounds_every_cell(@zone, patch.square)
+  prove every spot: Spot {
+    if patch.square.has(spot.cell) and patch.allows(spot) and patch.greatest_depth != unlimited {
+      stays_within(@zone, spot, patch.greatest_depth)
+    }
+  }
+
+  _ = @open.pop()
+  @skipped_depth = max(@skipped_depth, patch.greatest_depth)
+}
+
 // Sees whether the coarse tiles' lowest points block the link, before a fine tile is fetched.
 fn Search.try_coarse_bounds(edit self, patch: Patch) {
+  claim @open == old @open
+  claim every spot: Spot {
+    if patch.allows(spot) { @keeps(old self, spot) }
+  }
+
   square = patch.square
   if square.scale > tiles.fine_scale { return }
   for north in square.south..square.south + square.side() {
@@ -150,11 +214,18 @@ fn Search.needs(self, patch: Patch, layer: Layer, atlas: Atlas) -> Bool {
   // Nothing is known of the other layer. Unless its fine tile comes, this layer can't clear the
   // patch, and matters only if it could block the link by itself.
   high = own.high else return true
-  high + other.low - patch.floor > @depth()
+  Int(high) + other.low - patch.floor > @depth()
     or atlas.tile(layer.other(), patch.square) is some(:fine(_))
 }
 
 fn Search.add_if_doubtful(edit self, square: Square, surface: Surface) {
+  claim every spot: Spot {
+    if not square.has(spot.cell) or surface.allows(spot) {
+      @keeps(old self, spot) and if square.has(spot.cell) { @covers(spot) }
+    }
+  }
+
+  proof floor_bounds_every_cell(@zone, square)
   floor = @zone.floor_over(square) else return
   greatest_depth = surface.greatest_depth(floor)
   if greatest_depth <= @depth() { return }
@@ -165,6 +236,8 @@ fn Search.add_if_doubtful(edit self, square: Square, surface: Surface) {
 
 // Where a tile is missing, the larger tiles' bounds still hold, and smaller tiles may be there.
 fn Search.read(edit self, patch: Patch, atlas: Atlas) {
+  claim @has_read(old self, patch, atlas)
+
   square = patch.square
   if square.scale <= tiles.fine_scale { return @read_cells(patch, atlas) }
 
@@ -177,25 +250,46 @@ fn Search.read(edit self, patch: Patch, atlas: Atlas) {
 }
 
 fn Search.read_cells(edit self, patch: Patch, atlas: Atlas) {
+  claim @has_read(old self, patch, atlas)
+
   square = patch.square
   terrain = atlas.tile(:terrain, square)
   buildings = atlas.tile(:buildings, square)
   for north in square.south..square.south + square.side() {
+    invariant @has_read_up_to(old self, patch, atlas, square.west, north)
+
     for east in square.west..square.west + square.side() {
+      invariant @has_read_up_to(old self, patch, atlas, east, north)
+
       cell = Cell { east, north }
       floor = @zone.floor_at(cell) else continue
       surface = Surface {
-        terrain: terrain?.range_at(square, cell) else patch.surface.terrain,
-        buildings: buildings?.range_at(square, cell) else patch.surface.buildings,
+        terrain: terrain?.range_at(cell) else patch.surface.terrain,
+        buildings: buildings?.range_at(cell) else patch.surface.buildings,
       }
 
-      @note_obstruction(cell, surface, floor)
-      @note_gap(square, cell, surface, floor)
+      prove every spot: Spot {
+        if spot.cell == cell and atlas.allows(spot) and patch.allows(spot) { surface.allows(spot) }
+      }
+
+      @read_cell(square, cell, surface, floor)
     }
   }
 }
 
-fn Search.note_obstruction(edit self, cell: Cell, surface: Surface, floor: Int) {
+fn Search.read_cell(edit self, square: Square, cell: Cell, surface: Surface, floor: Floor) {
+  proved require @zone.floor_at(cell) == floor
+  claim every spot: Spot {
+    if spot.cell != cell or surface.allows(spot) {
+      @keeps(old self, spot) and if spot.cell == cell { @covers(spot) }
+    }
+  }
+
+  @note_obstruction(cell, surface, floor)
+  @note_gap(square, cell, surface, floor)
+}
+
+fn Search.note_obstruction(edit self, cell: Cell, surface: Surface, floor: Floor) {
   depth = surface.least_depth(floor)
   if depth <= @depth() { return }
   @worst = Obstruction {
@@ -206,7 +300,7 @@ fn Search.note_obstruction(edit self, cell: Cell, surface: Surface, floor: Int) 
   }
 }
 
-fn Search.note_gap(edit self, square: Square, cell: Cell, surface: Surface, floor: Int) {
+fn Search.note_gap(edit self, square: Square, cell: Cell, surface: Surface, floor: Floor) {
   depth = surface.greatest_depth(floor)
   if depth <= max(@depth(), @gap_depth) { return }
 

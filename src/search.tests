@@ -164,7 +164,7 @@ fn read_everything(case: Case) -> (Int, Int?) {
         for scale in 6..=14 {
           id = TileId { layer, square: cell.square(scale) }
           tile = all.get_or_insert_by(id, () => case.tile(id))
-          if tile.range_at(id.square, cell) is some(range) { ranges.push(range) }
+          if tile.range_at(cell) is some(range) { ranges.push(range) }
         }
 
         low += ranges.map(range => range.low).max() else layer.lowest
@@ -194,7 +194,7 @@ test "skipping tiles gives the same answer as reading them all, even if some are
   expect (finding.gap is none) == (greatest == least)
   if finding.gap is some(gap) {
     expect fetched.has(gap.tile)
-    expect case.tile(gap.tile).range_at(gap.tile.square, gap.cell) is none
+    expect case.tile(gap.tile).range_at(gap.cell) is none
   }
 }
 

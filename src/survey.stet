@@ -1,9 +1,37 @@
 // Surveys all the links together, in rounds. In each, every search goes as far as it can, and then
 // the tiles that they need are fetched as one batch. So two links never race for the same tile.
-import ./atlas { Atlas }
+import ./atlas { Atlas, Spot }
 import ./search { Finding, Precision, Search }
 import ./tiles { Tile, TileId }
 import ./zone { Zone }
+
+// Each finding is true of whatever could be at any cell, given the tiles that were fetched. So no
+// tile that was skipped, and no data that's missing, could show it to be wrong.
+pub spec fn are_right(
+  findings: [Finding],
+  zones: [Zone],
+  precision: Precision,
+  atlas: Atlas,
+) -> Bool {
+  findings.size == zones.size and every at, finding in findings {
+    (every spot: Spot {
+      if atlas.allows(spot) { finding.is_true_of(zones[at], spot) }
+    }) and if precision is :exact and finding.gap is none { finding.is_exact() }
+  }
+}
+
+spec fn are_on_track(
+  searches: [Search],
+  zones: [Zone],
+  precision: Precision,
+  atlas: Atlas,
+) -> Bool {
+  searches.size == zones.size and every at, search in searches {
+    search.zone == zones[at] and search.precision == precision and every spot: Spot {
+      if atlas.allows(spot) { search.accounts_for(spot) }
+    }
+  }
+}
 
 // Returns a finding for each zone, in order. `fetch` returns a tile for each id, in order.
 pub fn survey(
@@ -12,6 +40,27 @@ pub fn survey(
   edit atlas: Atlas,
   fetch: fn([TileId]) -> List<Tile>,
 ) -> List<Finding> {
+  claim are_right(result, zones, precision, atlas)
+
+  // Nobody builds a link that's obstructed, or gives up on one that isn't.
+  claim every at, finding in result {
+    every spot: Spot {
+      if atlas.allows(spot) and finding.verdict() is :clear {
+        search.stays_within(zones[at], spot, 0)
+      }
+    }
+  }
+
+  claim every at, finding in result {
+    if finding.verdict() is :blocked {
+      finding.worst is some(worst) and every spot: Spot {
+        if atlas.allows(spot) and spot.cell == worst.cell {
+          not search.stays_within(zones[at], spot, 0)
+        }
+      }
+    }
+  }
+
   loop {
     findings = search_all(zones, precision, edit atlas, fetch)
 
@@ -27,10 +76,19 @@ fn search_all(
   edit atlas: Atlas,
   fetch: fn([TileId]) -> List<Tile>,
 ) -> List<Finding> {
+  claim are_right(result, zones, precision, atlas)
+
   var searches = zones.map(zone => Search(zone, precision))
   loop {
+    invariant are_on_track(searches, zones, precision, atlas)
+
     var wanted = List<TileId>()
-    for edit search in searches { wanted.append(search.advance(atlas)) }
+    for edit search in searches {
+      invariant are_on_track(searches, zones, precision, atlas)
+
+      wanted.append(search.advance(atlas))
+    }
+
     if wanted.is_empty() { return searches.map(search => search.finding()) }
     atlas.load(wanted, fetch)
   }

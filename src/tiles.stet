@@ -5,7 +5,7 @@ import ./grid { Cell, Square }
 // Terrain is measured from sea level, and a building from the ground. A height outside these limits
 // isn't real. It's most often a mark for "no data", such as -9999, and would pass for a deep
 // valley.
-pub table Layer | lowest: Int | highest: Int {
+pub table Layer | lowest: i32 | highest: i32 {
   terrain       | -100_000    | 900_000
   buildings     | 0           | 200_000
 }
@@ -23,7 +23,11 @@ pub const fine_side = 1 << fine_scale
 pub data TileId { layer: Layer, square: Square }
 
 // What's known of a height. `high` is none if nothing limits it.
-pub data Range { low: Int, high: Int? }
+pub data Range { low: i32, high: i32? }
+
+pub spec fn Range.has(self, height: Int) -> Bool {
+  @low <= height and if @high is some(high) { height <= high }
+}
 
 pub fn Range.is_exact(self) -> Bool { @high == @low }
 
@@ -40,7 +44,7 @@ pub type Reason = not_on_server | failed(Text) | malformed(Text) | contradicted
 
 // The height of each cell, by rows from south to north, and in a row from west to east. A run keeps
 // every tile, so a cell that has none holds `no_height`, in half the memory of an optional.
-pub type Heights { cells: List<i32> }
+pub type Heights { cells: List<i32> } where cells.size == fine_side * fine_side
 
 const no_height = i32.min_value()
 
@@ -58,16 +62,17 @@ pub fn Tile.bounds(self) -> Range? {
 pub fn Tile.extent(self) -> Range? {
   :fine(heights) = self else return @bounds()
   known = heights.cells.filter(height => height != no_height)
-  Range { low: try known.min(), high: Int(try known.max()) }
+  Range { low: try known.min(), high: try known.max() }
 }
 
-// Returns what this tile, which covers `square`, says of a cell there, or none if it says nothing.
-pub fn Tile.range_at(self, square: Square, cell: Cell) -> Range? {
+// Returns what this tile says of a cell in its square, or none if it says nothing.
+pub fn Tile.range_at(self, cell: Cell) -> Range? {
   match self {
     :coarse(range) => range
     :fine(heights) => {
-      height = heights.cells[(cell.north - square.south) * fine_side + (cell.east - square.west)]
-      if height == no_height { none } else { Range { low: height, high: Int(height) } }
+      height =
+        heights.cells[cell.north.floor_mod(fine_side) * fine_side + cell.east.floor_mod(fine_side)]
+      if height == no_height { none } else { Range { low: height, high: height } }
     }
     :missing(_) => none
   }
@@ -93,8 +98,7 @@ fn read_tile(id: TileId, body: [u8]) -> Tile {
 
   sent = json.decode<CoarseJson>(body)
   if sent.low > sent.high { fail Malformed { problem: "low is above high" } }
-  high = Int(centimetres(id.layer, sent.high))
-  :coarse(Range { low: centimetres(id.layer, sent.low), high })
+  :coarse(Range { low: centimetres(id.layer, sent.low), high: centimetres(id.layer, sent.high) })
 }
 
 fn read_heights(layer: Layer, body: [u8]) -> Heights {

@@ -18,11 +18,11 @@ test "a coarse tile is read to the nearest centimetre" {
 
 test "a fine tile runs west to east, then south to north, and may have holes" {
   tile = parse_fine(["1.5", "null", "2.25"], 4096)
-  expect tile.range_at(fine_square, Cell { east: 64, north: -128 }) == Range { low: 150, high: 150 }
-  expect tile.range_at(fine_square, Cell { east: 65, north: -128 }) is none
-  expect tile.range_at(fine_square, Cell { east: 66, north: -128 })?.low == 225
-  expect tile.range_at(fine_square, Cell { east: 64, north: -126 })?.low == 700
-  expect tile.range_at(fine_square, Cell { east: 127, north: -65 })?.low == 700
+  expect tile.range_at(Cell { east: 64, north: -128 }) == Range { low: 150, high: 150 }
+  expect tile.range_at(Cell { east: 65, north: -128 }) is none
+  expect tile.range_at(Cell { east: 66, north: -128 })?.low == 225
+  expect tile.range_at(Cell { east: 64, north: -126 })?.low == 700
+  expect tile.range_at(Cell { east: 127, north: -65 })?.low == 700
 }
 
 test "a coarse tile that makes no sense is missing" {

@@ -3,6 +3,10 @@ import ./grid { Cell, Square }
 import ./tiles { Layer, Tile, TileId }
 
 pub type Atlas { pub readonly tiles: Map<TileId, Tile> }
+  // No tile is ever forgotten.
+  claim every method {
+    every id, _ in old @tiles { @tiles.has(id) }
+  }
 
 pub fn Atlas.new() -> Atlas { Atlas { tiles: Map() } }
 
@@ -30,13 +34,34 @@ pub fn Atlas.tile(self, layer: Layer, square: Square) -> read Tile? {
 
 // Adds the wanted tiles that aren't here yet. `fetch` returns a tile for each id, in order.
 pub fn Atlas.load(edit self, wanted: [TileId], fetch: fn([TileId]) -> List<Tile>) {
+  // It asks once, and for no tile that it has or that it has already named. Then it has them all.
+  claim ask.calls.size == 1
+  claim before ask(ids, _) {
+    every id in ids {
+      not (old @tiles).has(id) and ids.count_of(id) == 1 and wanted.has(id)
+    }
+  }
+
+  claim every id in wanted { @tiles.has(id) }
   claim every id, tile in old @tiles { @tiles.get(id) == tile }
   claim every spot: Spot {
     if @allows(spot) { (old self).allows(spot) }
   }
 
   absent = Set.of(wanted.filter(id => not @tiles.has(id))).keys()
-  for at, tile in take fetch(absent) { @tiles[absent[at]] = tile }
+  for at, tile in take ask(absent, fetch) {
+    invariant every id in absent[..at] { @tiles.has(id) }
+
+    @tiles[absent[at]] = tile
+  }
+}
+
+fn ask(ids: [TileId], fetch: fn([TileId]) -> List<Tile>) -> List<Tile> {
+  claim result.size == ids.size
+
+  answers = fetch(ids)
+  if answers.size != ids.size { panic("fetch returns a tile for each id") }
+  answers
 }
 
 // Marks a coarse tile as missing if a smaller tile inside it goes beyond its bounds, as happens

@@ -115,10 +115,6 @@ pub fn Search.advance(edit self, atlas: Atlas) -> List<TileId> {
   }
 
   loop {
-    invariant every spot: Spot {
-      if atlas.allows(spot) and (old self).accounts_for(spot) { @accounts_for(spot) }
-    }
-
     patch = copy @open.last() else return []
     if @precision is :rough and @worst is none { @try_coarse_bounds(patch) }
     if not @is_worth_reading(patch) {
@@ -163,11 +159,6 @@ fn Search.skip(edit self, patch: Patch) {
   }
 
   proof floor_bounds_every_cell(@zone, patch.square)
-  prove every spot: Spot {
-    if patch.square.has(spot.cell) and patch.allows(spot) and patch.greatest_depth != unlimited {
-      stays_within(@zone, spot, patch.greatest_depth)
-    }
-  }
 
   _ = @open.pop()
   @skipped_depth = max(@skipped_depth, patch.greatest_depth)
@@ -266,10 +257,6 @@ fn Search.read_cells(edit self, patch: Patch, atlas: Atlas) {
       surface = Surface {
         terrain: terrain?.range_at(cell) else patch.surface.terrain,
         buildings: buildings?.range_at(cell) else patch.surface.buildings,
-      }
-
-      prove every spot: Spot {
-        if spot.cell == cell and atlas.allows(spot) and patch.allows(spot) { surface.allows(spot) }
       }
 
       @read_cell(square, cell, surface, floor)

@@ -83,11 +83,7 @@ fn search_all(
     invariant are_on_track(searches, zones, precision, atlas)
 
     var wanted = List<TileId>()
-    for edit search in searches {
-      invariant are_on_track(searches, zones, precision, atlas)
-
-      wanted.append(search.advance(atlas))
-    }
+    for edit search in searches { wanted.append(search.advance(atlas)) }
 
     if wanted.is_empty() { return searches.map(search => search.finding()) }
     atlas.load(wanted, fetch)

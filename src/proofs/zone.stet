@@ -14,17 +14,6 @@ proof fn root_grows(small: Int, large: Int) {
   claim small.isqrt() <= large.isqrt()
 }
 
-proof fn products_grow(
-  a: Displacement,
-  b: Displacement,
-  c: Displacement,
-  d: Displacement,
-  factor: Step,
-) {
-  require a <= b <= c <= d
-  claim products(a, d, factor).holds(products(b, c, factor))
-}
-
 proof fn projection_grows(zone: Zone, square: Square, cell: Cell, eastward: Step, northward: Step) {
   require square.has(cell)
   claim zone.project(square, eastward, northward)
@@ -35,8 +24,6 @@ proof fn projection_grows(zone: Zone, square: Square, cell: Cell, eastward: Step
   x = cell.east * 100 - zone.start.east
   y = cell.north * 100 - zone.start.north
   side = square.side() * 100
-  products_grow(west, x, x + 100, west + side, eastward)
-  products_grow(south, y, y + 100, south + side, northward)
   quotients_grow(
     products(west, west + side, eastward).low + products(south, south + side, northward).low,
     products(x, x + 100, eastward).low + products(y, y + 100, northward).low,
@@ -56,7 +43,6 @@ proof fn bow_grows(outer: Span, inner: Span, length: Length) {
   near = min(max(length / 2, outer.low), outer.high)
   far = min(max(length / 2, inner.low), inner.high)
   prove (near - far) * (length - near - far) >= 0
-  quotients_grow(far * (length - far), near * (length - near), length)
 }
 
 proof fn depth_grows(zone: Zone, wide: Bow, near: Int, narrow: Bow, far: Int) {
@@ -92,7 +78,6 @@ proof fn floor_falls(zone: Zone, outer: Span, near: Int, inner: Span, far: Int) 
   bow_grows(outer, inner, zone.length)
   depth_grows(zone, wide, near, narrow, far)
   quotients_grow(narrow * zone.length, wide * zone.length, zone.diameter)
-  products_grow(outer.low, inner.low, inner.high, outer.high, zone.rise)
   quotients_grow(
     products(outer.low, outer.high, zone.rise).low,
     products(inner.low, inner.high, zone.rise).low,

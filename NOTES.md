@@ -2,11 +2,16 @@
 
 ## Open questions
 - **What do the two servers speak?** SPEC.md names no protocol, so README.md defines a small one, on a
-  flat grid in metres. Real servers may need a change to src/servers.stet.
-- **How much of the cigar has to be empty?** All of the first Fresnel zone, which is the safer reading.
+  flat grid in metres. Real servers may need a change to src/servers.stet and src/tiles.stet. A server
+  that leaves unsurveyed ground out of a coarse tile's bounds would break rule 1 unnoticed.
 - **May fine tiles be fetched for a link that is already known to be blocked?** The extra mast height
-  can't be exact without them, so they are, but only where the worst obstruction could be.
+  can't be exact without them, so by default they are, but only where the worst obstruction could be.
+  `--rough` is the other reading.
+- **How much of the cigar has to be empty?** By default all of the first Fresnel zone, which is the
+  safer reading. Many planners use 60%.
 - **Which mast is raised?** Both, by the same amount.
+- **Should every obstruction on a link be listed?** Only the worst is, since finding the others would
+  take fine tiles that change neither the verdict nor the height.
 
 ## Rules that must always hold
 1. A link is never called clear while a doubtful stretch lacks data.
@@ -15,3 +20,20 @@
 4. A tile already received is never fetched again in that run, however many links cross it.
 5. Fine detail is fetched only where the coarse tiles leave a doubt.
 6. The extra mast height is enough to clear the link, and is no more than it needs.
+
+## Other rules
+- Positions and heights are read to the nearest centimetre. The zone is rounded outward.
+- A square metre counts if any part of it is under the zone. Touching the zone's floor is clear.
+- A mast's `ground` is taken from its file, and isn't checked against the terrain server.
+- An obstruction is called a building if the ground under it is below the zone, and otherwise terrain.
+- A link is 1 m to 500 km long, at 0.03 to 300 GHz. Positions are within 60,000 km of the origin,
+  ground is from -1,000 to 9,000 m, and a mast or a building is up to 2,000 m high.
+- One mistake in either CSV file refuses the run before anything is fetched. Other columns are ignored.
+- A tile with an impossible height, such as -9999, or any other mistake counts as missing.
+- Where a tile is missing, the bounds of the larger tiles still hold, and may settle the link.
+- A coarse tile that a smaller one contradicts counts as missing, for every link in the run.
+- Up to 16 requests are made at once. Each has 10 s, and up to three tries after a timeout, a broken
+  connection, 408, 429, 500, 502, 503 or 504. Redirects aren't followed. A tile that failed stays
+  missing for the rest of the run.
+- A server that fails at least four tiles in a row, over at least a minute, isn't asked again.
+- The report is printed once all the links are done, in the order of the pairs.

@@ -82,3 +82,28 @@ test "a fine tile that's above or below the coarse bounds overrules them" {
   expect atlas.tile(:terrain, grid.Cell { east: 0, north: 0 }.square(14))
     is some(:missing(:contradicted))
 }
+
+// Each tower is too new for the tiles above some scale, and has a link through it. A link seems
+// clear until the link before it has zoomed in far enough to come across its tower.
+test "a search that starts again may find more tiles to be wrong" {
+  tower = Block { layer: :buildings, west: 100, south: 100, width: 9, length: 9, height: 3000 }
+  towers = [
+    (14, tower),
+    (12, Block { ..tower, south: 2200, height: 5000 }),
+    (11, Block { ..tower, south: 2800, height: 7000 }),
+    (9, Block { ..tower, south: 2950, height: 9000 }),
+  ]
+  zones = towers.map(((_, block)) => {
+    altitude = (block.height else 0) / 100 - 10
+    (from, to) = (antenna(10, block.south, altitude), antenna(200, block.south, altitude))
+    Zone(from, to, 6.0, Criteria {})
+  })
+
+  var atlas = Atlas()
+  findings = survey(zones, each(Precision.all), edit atlas, ids => ids.map(id => {
+    shown = towers.filter(((scale, _)) => id.square.scale <= scale).map(((_, block)) => block)
+    Landscape { blocks: shown }.tile(id)
+  }))
+
+  expect findings.map(finding => finding.worst?.building else 0) == [3000, 5000, 7000, 9000]
+}

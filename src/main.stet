@@ -45,6 +45,19 @@ fn read_file<T: Owned>(file: cli.File, parse: fn(Str) -> T fails BadInput) -> T 
 }
 
 fn main() -> u8 {
+  // Once the report is out, the exit code says whether any link lacks data.
+  claim every survey returned findings {
+    result == output_lost
+      or result == if findings.all(finding => finding.gap is none) { 0 } else { 1 }
+  }
+
+  // A script that sees 0 can rely on every verdict, and without --rough, on every extra height.
+  claim every survey(_, precision, _, _) returned findings {
+    every finding in findings {
+      if result == 0 { finding.is_complete(precision) }
+    }
+  }
+
   options = cli.read<Options>("clearpath") catch e { return cli.report(e) }
   sources = servers.from_settings() catch e { return io.report(bad_input, "clearpath: {e}") }
   candidates = read_links(options) catch e {

@@ -165,6 +165,26 @@ test "a hill still blocks a link when the building server is down" {
   })
 }
 
+test "a blocked link whose height is a range for lack of data exits with 1" {
+  with_servers(() => {
+    ridge = Block { layer: :terrain, west: 450, south: 5, width: 9, length: 9, height: 3000 }
+    Peers.land.blocks.push(ridge)
+    set_peer_behavior("terrain", Behavior { path: "/v1/64/256/0.json", response: :status(404) })
+    ranged = "A to B (0.58 km, 6 GHz): blocked by terrain at E450 N9, 0.44 km along. Raise both masts by 2.32 to 7.71 m. No terrain data at E289 N9: tile 64/256/0 isn't on the server.\n"
+    run = check_pairs("C,D,6\nA,B,6\nA,C,6\n")
+    expect run.stdout == open + ranged + tower and run.exit_code == 1
+  })
+}
+
+test "a report that can't be written exits with 3" {
+  with_servers(() => {
+    write_file("pairs.csv", "from,to,ghz\nC,D,6\n")
+    command = scenarios.start_command("masts.csv pairs.csv", has_piped_output: true)
+    command.close_output()
+    expect command.wait_for_exit(1m) == 3
+  })
+}
+
 test "a server that never answers is given up within minutes, however long the link" {
   with_servers(() => {
     write_file("masts.csv", "{masts}\nFar,9000,9000,0,30\n")

@@ -49,6 +49,11 @@ pub spec fn reaches(zone: Zone, spot: Spot, depth: Int) -> Bool {
 // The least and the greatest extra height are the same.
 pub spec fn Finding.is_exact(self) -> Bool { @enough == (@worst?.depth else 0) }
 
+// It answers all that was asked.
+pub spec fn Finding.is_complete(self, precision: Precision) -> Bool {
+  @verdict() is not :unknown and @enough is not none and if precision is :exact { @is_exact() }
+}
+
 // What's known of the heights in a square.
 data Surface { terrain: Range, buildings: Range }
 
@@ -92,7 +97,8 @@ pub type Search {
   claim every patch in @open { patch.is_measured_against(@zone) }
   claim if @worst is some(worst) { 0 < worst.depth < unlimited }
   claim @gap_depth == 0 or @gap is not none
-  claim if @precision is :exact { @skipped_depth <= (@worst?.depth else 0) }
+  claim @skipped_depth < unlimited
+  claim if @precision is :exact or @worst is none { @skipped_depth <= (@worst?.depth else 0) }
   claim every method { @zone == old @zone and @precision == old @precision }
 
 pub fn Search.new(zone: Zone, precision: Precision = :exact) -> Search {
@@ -134,7 +140,7 @@ pub fn Search.finding(self) -> Finding {
     if @accounts_for(spot) { result.is_true_of(@zone, spot) }
   }
 
-  claim if @precision is :exact and result.gap is none { result.is_exact() }
+  claim if result.gap is none { result.is_complete(@precision) }
 
   enough = max(@depth(), max(@gap_depth, @skipped_depth))
   Finding {

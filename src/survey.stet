@@ -16,7 +16,7 @@ pub spec fn are_right(
   findings.size == zones.size and every at, finding in findings {
     (every spot: Spot {
       if atlas.allows(spot) { finding.is_true_of(zones[at], spot) }
-    }) and if precision is :exact and finding.gap is none { finding.is_exact() }
+    }) and if finding.gap is none { finding.is_complete(precision) }
   }
 }
 

@@ -1,4 +1,4 @@
-import random
+import ./cases { Case, random_case, read_everything }
 import ./landscape { Block, Landscape, antenna }
 import ./tiles { Tile }
 import ./zone { Criteria }
@@ -113,81 +113,12 @@ test "a rough search fetches no fine tile on a mountain that coarse tiles show" 
 
 // ## Against reading every tile
 
-data Case { land: Landscape, start: zone.Antenna, end: zone.Antenna, frequency: F64, lost: Int }
-
-// The links cross the origin, where tiles of every size meet. `lost` tenths of the tiles are lost.
-fn random_case(seed: u64) -> Case {
-  var rng = random.new(seed)
-  has_holes = rng.below(4) == 0
-  blocks = List.filled_by(rng.below(14), _ => {
-    size = if rng.below(3) == 0 { 300 } else { 40 }
-    Block {
-      layer: if rng.below(2) == 0 { :terrain } else { :buildings },
-      west: rng.below(300) - 200,
-      south: rng.below(200) - 140,
-      width: 1 + rng.below(size),
-      length: 1 + rng.below(size),
-      height: if has_holes and rng.below(4) == 0 { none } else { rng.below(3000) },
-    }
-  })
-
-  west = antenna(-20 - rng.below(130), rng.below(140) - 70, 10 + rng.below(30))
-  east = antenna(rng.below(150), rng.below(140) - 70, 10 + rng.below(30))
-  (start, end) = if rng.below(2) == 0 { (west, east) } else { (east, west) }
-  lost = if rng.below(2) == 0 { 0 } else { rng.below(10) }
-  Case { land: Landscape { blocks }, start, end, frequency: 0.2 + rng.float() * 3.0, lost }
-}
-
-fn Case.zone(self, extra: Int = 0) -> Zone {
-  start = zone.Antenna { ..@start, altitude: @start.altitude + extra }
-  end = zone.Antenna { ..@end, altitude: @end.altitude + extra }
-  Zone(start, end, @frequency, Criteria {})
-}
-
-fn Case.tile(self, id: TileId) -> Tile {
-  mixed = id.square.west / 64 * 7 + id.square.south / 64 * 13 + id.square.scale * 3 + Int(id.layer)
-  if mixed.floor_mod(10) < @lost { :missing(:not_on_server) } else { @land.tile(id) }
-}
-
-// Reads every tile of every size over every cell, and returns the least and the greatest extra
-// height that the link could need.
-fn read_everything(case: Case) -> (Int, Int?) {
-  link = case.zone()
-  var all = Map<TileId, Tile>(), least = 0, greatest = 0, is_limited = true
-  for east in -170..170 {
-    for north in -90..90 {
-      cell = Cell { east, north }
-      floor = link.floor_at(cell) else continue
-      var low = 0, high = 0
-      for layer in Layer.all {
-        var ranges = List<Range>()
-        for scale in 6..=14 {
-          id = TileId { layer, square: cell.square(scale) }
-          tile = all.get_or_insert_by(id, () => case.tile(id))
-          if tile.range_at(cell) is some(range) { ranges.push(range) }
-        }
-
-        low += ranges.map(range => range.low).max() else layer.lowest
-        if ranges.filter_map(range => range.high).min() is some(top) {
-          high += top
-        } else {
-          is_limited = false
-        }
-      }
-
-      least = max(least, low - floor)
-      greatest = max(greatest, high - floor)
-    }
-  }
-
-  (least, if is_limited { greatest } else { none })
-}
-
 test "skipping tiles gives the same answer as reading them all, even if some are lost" (seed: u64) {
   set_time_limit(120s)
   case = random_case(seed)
   (finding, fetched) = run(Search(case.zone()), id => case.tile(id))
-  (least, greatest) = read_everything(case)
+  (least, greatest) =
+    read_everything(case.zone(), id => case.tile(id)) else panic("an honest server's tiles agree")
   expect (finding.worst?.depth else 0) == least and finding.enough == greatest
   expect (finding.verdict() == :clear) == (greatest == 0)
   expect (finding.verdict() == :blocked) == (least > 0)

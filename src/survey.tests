@@ -1,5 +1,8 @@
-import ./grid
+import random
+import ./cases { Case, is_outside, random_case, read_everything }
+import ./grid { Cell, Square }
 import ./landscape { Block, Landscape, antenna }
+import ./tiles { Range }
 import ./zone { Criteria }
 
 type Position = Int where -200 <= it <= 200
@@ -72,14 +75,14 @@ test "a fine tile that's above or below the coarse bounds overrules them" {
   var atlas = Atlas()
   findings = survey([link], :exact, edit atlas, ids => ids.map(id => {
     if id.layer == :terrain and id.square.scale > 6 {
-      return :coarse(tiles.Range { low: 4000, high: 5000 })
+      return :coarse(Range { low: 4000, high: 5000 })
     }
 
     Landscape { blocks: [wall] }.tile(id)
   }))
 
   expect findings[0].verdict() == if wall.height == 500 { :clear } else { :blocked }
-  expect atlas.tile(:terrain, grid.Cell { east: 0, north: 0 }.square(14))
+  expect atlas.tile(:terrain, Cell { east: 0, north: 0 }.square(14))
     is some(:missing(:contradicted))
 }
 
@@ -106,4 +109,104 @@ test "a search that starts again may find more tiles to be wrong" {
   }))
 
   expect findings.map(finding => finding.worst?.building else 0) == [3000, 5000, 7000, 9000]
+}
+
+// ## Against reading every tile, with several links and tiles that are lost or out of date
+
+// `stale` tenths of the coarse tiles were made before the last few blocks were there.
+data Batch { case: Case, zones: List<Zone>, earlier: Landscape, stale: Int }
+
+fn random_batch(seed: u64) -> Batch {
+  var rng = random.new(seed)
+  case = random_case(seed)
+  blocks = case.land.blocks
+  Batch {
+    case,
+    zones: List.filled_by(2 + rng.below(3), at => random_case(seed +% u64(at)).zone()),
+    earlier: Landscape { blocks: copy blocks[..rng.below(blocks.size + 1)] },
+    stale: if rng.below(4) == 0 { 0 } else { rng.below(8) },
+  }
+}
+
+fn Batch.tile(self, id: TileId) -> Tile {
+  square = id.square
+  mixed = (square.west * 3 + square.south * 5) / square.side() + square.scale * 7 + Int(id.layer)
+  is_stale = square.scale > 6 and mixed.floor_mod(10) < @stale
+  if is_stale { @earlier.tile(id) } else { @case.tile(id) }
+}
+
+// Returns the findings, the tiles as they were sent, and the ones that were discarded.
+fn Batch.run(self, precision: Precision) -> (List<Finding>, Map<TileId, Tile>, Set<TileId>) {
+  var atlas = Atlas(), sent = Map<TileId, Tile>()
+  findings = survey(@zones, precision, edit atlas, ids => ids.map(id => {
+    tile = @tile(id)
+    expect sent.put(id, tile) is none
+    tile
+  }))
+
+  discarded = sent.keys().filter(id => atlas.tiles.get(id) != sent.get(id))
+  expect discarded.all(id => atlas.tiles.get(id) is some(:missing(:contradicted)))
+  (findings, sent, Set.of(discarded))
+}
+
+// Compares a tile with a larger one, a cell at a time.
+fn contradicts(inner: TileId, tile: Tile, outer: TileId, bounds: Range) -> Bool {
+  Square { west, south, scale } = inner.square
+  if inner.layer != outer.layer or scale >= outer.square.scale { return false }
+  any i in 0..if scale == 6 { 4096 } else { 1 } {
+    cell = Cell { east: west + i % 64, north: south + i / 64 }
+    outer.square.has(cell) and tile.range_at(cell) is some(range) and is_outside(range, bounds)
+  }
+}
+
+test "a tile is discarded just if a smaller one that was fetched contradicts it" (seed: u64) {
+  set_time_limit(120s)
+  (_, sent, discarded) = random_batch(seed).run(each(Precision.all))
+  for outer, tile in sent {
+    is_wrong = tile is :coarse(bounds)
+      and sent.any((inner, smaller) => contradicts(inner, smaller, outer, bounds))
+    expect discarded.has(outer) == is_wrong
+  }
+}
+
+fn Batch.read_only(self, link: Zone, is_used: fn(TileId) -> Bool) -> (Int, Int?)? {
+  read_everything(link, id => if is_used(id) { @tile(id) } else { :missing(:not_on_server) })
+}
+
+test "every link gets the answer of reading all the tiles that weren't discarded" (seed: u64) {
+  set_time_limit(120s)
+  batch = random_batch(seed)
+  precision = each(Precision.all)
+  (findings, sent, discarded) = batch.run(precision)
+  for at, finding in findings {
+    link = batch.zones[at]
+
+    // A tile that was skipped may contradict the others. Nothing could show that but reading it, so
+    // such a link is held to the tiles that were fetched.
+    (least, greatest) = batch.read_only(link, id => not discarded.has(id))
+      else batch.read_only(link, id => sent.has(id) and not discarded.has(id))
+      else panic("the run ended with tiles that contradict each other")
+
+    expect (finding.verdict() == :clear) == (greatest == 0)
+    expect (finding.verdict() == :blocked) == (least > 0)
+    depth = finding.worst?.depth else 0
+    if precision is :exact {
+      expect depth == least and finding.enough == greatest
+      expect (finding.gap is none) == (greatest == least)
+    } else {
+      expect depth <= least and (finding.enough is none) == (greatest is none)
+      expect (finding.enough else 0) >= (greatest else 0)
+    }
+  }
+}
+
+test "the random batches have every verdict, with and without discards" {
+  set_time_limit(120s)
+  var kinds = Set<(search.Verdict, Bool)>()
+  for seed in 0..20 {
+    (findings, _, discarded) = random_batch(u64(seed)).run(:exact)
+    for finding in findings { kinds.add((finding.verdict(), discarded.is_empty())) }
+  }
+
+  expect kinds.size == 6
 }

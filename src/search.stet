@@ -129,7 +129,7 @@ pub fn Search.advance(edit self, atlas: Atlas) -> List<TileId> {
       _ = @open.pop()
       @read(patch, atlas)
     } else {
-      return @wanted(atlas)
+      return @wanted(patch, atlas)
     }
   }
 }
@@ -187,10 +187,19 @@ fn Search.try_coarse_bounds(edit self, patch: Patch) {
   }
 }
 
-fn Search.wanted(self, atlas: Atlas) -> List<TileId> {
+fn Search.wanted(self, next: Patch, atlas: Atlas) -> List<TileId> {
   @open.last_items(patches_at_once)
-    .filter(patch => @is_worth_reading(patch))
+    .filter(patch => patch == next or @is_worth_fetching_early(patch))
     .flat_map(patch => @tiles_to_fetch(patch, atlas))
+}
+
+// If the coarse bounds may settle a rough search, the fine tile waits until they've been tried.
+fn Search.is_worth_fetching_early(self, patch: Patch) -> Bool {
+  may_settle = @precision is :rough
+    and @worst is none
+    and patch.square.scale <= tiles.fine_scale
+    and patch.surface.least_depth(patch.floor) > 0
+  @is_worth_reading(patch) and not may_settle
 }
 
 fn Search.tiles_to_fetch(self, patch: Patch, atlas: Atlas) -> List<TileId> {

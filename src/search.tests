@@ -150,19 +150,65 @@ test "the extra height clears the link, and a centimetre less doesn't" (seed: u6
   }
 }
 
-test "a tile is fetched only if the next larger ones leave its square in doubt" (seed: u64) {
-  set_time_limit(120s)
-  case = Case { ..random_case(seed), lost: 0 }
-  link = case.zone()
-  for id in run(Search(link), id => case.tile(id)).1 {
-    floor = link.floor_over(id.square) else panic("the zone misses this tile")
-    if id.square.scale == 14 { continue }
-
-    square = Cell { east: id.square.west, north: id.square.south }.square(id.square.scale + 1)
-    highs = Layer.all.filter_map(layer => case.tile(TileId { layer, square }).bounds()?.high)
-    expect highs.size < 2 or highs.sum() > floor
-    expect not (case.tile(TileId { layer: id.layer, square }).bounds()?.is_exact() else false)
+// What the nearest larger tile that isn't lost says of a square.
+fn bounds_above(case: Case, layer: Layer, square: Square) -> Range {
+  corner = Cell { east: square.west, north: square.south }
+  for scale in square.scale + 1..15 {
+    if case.tile(TileId { layer, square: corner.square(scale) }) is :coarse(range) { return range }
   }
+
+  Range { low: layer.lowest, high: none }
+}
+
+test "a tile is fetched only if the larger ones leave its square in doubt" (seed: u64) {
+  set_time_limit(120s)
+  drawn = random_case(seed)
+  case = Case { ..drawn, lost: each(0, max(drawn.lost, 3)) }
+  link = case.zone()
+  for id in run(Search(link, each(Precision.all)), id => case.tile(id)).1 {
+    floor = link.floor_over(id.square) else panic("the zone misses this tile")
+    highs = Layer.all.filter_map(layer => bounds_above(case, layer, id.square).high)
+    expect highs.size < 2 or highs.sum() > floor
+    expect not bounds_above(case, id.layer, id.square).is_exact()
+  }
+}
+
+// Returns whether the larger tiles' lowest points block the link somewhere in a fine tile's square.
+fn is_blocked_by_bounds(case: Case, square: Square) -> Bool {
+  link = case.zone()
+  low = Layer.all.sum(layer => Int(bounds_above(case, layer, square).low))
+  any i in 0..4096 {
+    link.floor_at(Cell { east: square.west + i % 64, north: square.south + i / 64 }) is some(floor)
+      and low > floor
+  }
+}
+
+fn expect_no_needless_detail(case: Case) {
+  for id in run(Search(case.zone(), :rough), id => case.tile(id)).1 {
+    is_limited = Layer.all.all(layer => bounds_above(case, layer, id.square).high is not none)
+    if id.square.scale == 6 and is_limited { expect not is_blocked_by_bounds(case, id.square) }
+  }
+}
+
+test "a rough search fetches no fine tile where coarse ones show the link blocked" (seed: u64) {
+  set_time_limit(120s)
+  expect_no_needless_detail(random_case(seed))
+}
+
+test "a rough search fetches no such tile ahead of its turn either" {
+  expect_no_needless_detail(random_case(12_884_901_890))
+
+  // The tower is looked at first, while the plateau is waiting just behind it.
+  plateau = Block { layer: :terrain, west: 0, south: 0, width: 128, length: 128, height: 4000 }
+  blocks: List<Block> = [plateau, house(100, 120, 900), house(200, 120, 9000)]
+  (start, end) = (antenna(10, 20, 30), antenna(250, 20, 50))
+  expect_no_needless_detail(Case {
+    land: Landscape { blocks },
+    start,
+    end,
+    frequency: 6.0,
+    lost: 0,
+  })
 }
 
 test "the random cases have every kind of answer" {

@@ -3,6 +3,7 @@ import ./grid { Cell, Square }
 import ./tiles { Layer, Tile, TileId }
 
 pub type Atlas { pub readonly tiles: Map<TileId, Tile> }
+  claim every id, tile in @tiles { id.is_valid() and tile.suits(id) }
   // No tile is ever forgotten.
   claim every method {
     every id, _ in old @tiles { @tiles.has(id) }
@@ -34,6 +35,8 @@ pub fn Atlas.tile(self, layer: Layer, square: Square) -> read Tile? {
 
 // Adds the wanted tiles that aren't here yet. `fetch` returns a tile for each id, in order.
 pub fn Atlas.load(edit self, wanted: [TileId], fetch: fn([TileId]) -> List<Tile>) {
+  proved require every id in wanted { id.is_valid() }
+
   // It asks once, and for no tile that it has or that it has already named. Then it has them all.
   claim ask.calls.size == 1
   claim before ask(ids, _) {
@@ -57,7 +60,7 @@ pub fn Atlas.load(edit self, wanted: [TileId], fetch: fn([TileId]) -> List<Tile>
 }
 
 fn ask(ids: [TileId], fetch: fn([TileId]) -> List<Tile>) -> List<Tile> {
-  claim result.size == ids.size
+  claim result.size == ids.size and every at, tile in result { tile.suits(ids[at]) }
 
   answers = fetch(ids)
   if answers.size != ids.size { panic("fetch returns a tile for each id") }
@@ -75,6 +78,8 @@ pub fn Atlas.discard_contradicted(edit self) -> Bool {
 }
 
 fn Atlas.contradicted(self) -> Set<TileId> {
+  claim every id in result { @tiles.has(id) }
+
   var found = Set<TileId>()
   for id, tile in @tiles {
     extent = tile.extent() else continue

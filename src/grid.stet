@@ -22,8 +22,19 @@ pub fn Square.has(self, cell: Cell) -> Bool {
   @west <= cell.east < @west + @side() and @south <= cell.north < @south + @side()
 }
 
+// It's one of the squares that quartering the whole map leads to.
+pub spec fn Square.is_aligned(self) -> Bool {
+  (@west + reach) % (1 << @scale) == 0 and (@south + reach) % (1 << @scale) == 0
+}
+
 pub fn Square.quarters(self) -> [Square; 4] {
   require @scale > 0
+  claim every quarter in result {
+    quarter.scale == @scale - 1 and if @is_aligned() { quarter.is_aligned() }
+  } by {
+    cases @scale
+  }
+
   claim every cell: Cell {
     if @has(cell) {
       any quarter in result { quarter.has(cell) }

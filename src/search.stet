@@ -95,6 +95,7 @@ pub type Search {
   skipped_depth: Int = 0,  // the same, for the patches that were left unread
 }
   claim every patch in @open { patch.is_measured_against(@zone) }
+  claim every patch in @open { is_tile_or_larger(patch.square) }
   claim if @worst is some(worst) { 0 < worst.depth < unlimited }
   claim @gap_depth == 0 or @gap is not none
   claim @skipped_depth < unlimited
@@ -116,6 +117,7 @@ pub fn Search.new(zone: Zone, precision: Precision = :exact) -> Search {
 // Goes as far as the atlas allows, and returns the tiles to add to it before the next call. If
 // there are none, the search is over.
 pub fn Search.advance(edit self, atlas: Atlas) -> List<TileId> {
+  claim every id in result { id.is_valid() }
   claim every spot: Spot {
     if atlas.allows(spot) and (old self).accounts_for(spot) { @accounts_for(spot) }
   }
@@ -225,6 +227,7 @@ fn Search.needs(self, patch: Patch, layer: Layer, atlas: Atlas) -> Bool {
 }
 
 fn Search.add_if_doubtful(edit self, square: Square, surface: Surface) {
+  proved require is_tile_or_larger(square)
   claim every spot: Spot {
     if not square.has(spot.cell) or surface.allows(spot) {
       @keeps(old self, spot) and if square.has(spot.cell) { @covers(spot) }
@@ -242,6 +245,7 @@ fn Search.add_if_doubtful(edit self, square: Square, surface: Surface) {
 
 // Where a tile is missing, the larger tiles' bounds still hold, and smaller tiles may be there.
 fn Search.read(edit self, patch: Patch, atlas: Atlas) {
+  proved require is_tile_or_larger(patch.square)
   claim @has_read(old self, patch, atlas)
 
   square = patch.square

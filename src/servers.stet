@@ -29,10 +29,14 @@ fn client_for(url: Url) -> web.Client {
 
 // Returns a tile for each id, in order. One that can't be had is returned as missing.
 pub fn Servers.fetch_all(self, ids: [TileId]) -> List<Tile> {
+  claim result.size == ids.size and every at, tile in result { tile.suits(ids[at]) }
+
   tasks.map(ids, max_tasks: requests_at_once, id => @fetch(id))
 }
 
 fn Servers.fetch(self, id: TileId) -> Tile {
+  claim result.suits(id)
+
   if Health.is_given_up(id.layer) { return :missing(:failed("the server kept failing")) }
 
   tile = @request(id)

@@ -22,6 +22,11 @@ pub const fine_side = 1 << fine_scale
 
 pub data TileId { layer: Layer, square: Square }
 
+// A server could have this tile.
+pub spec fn TileId.is_valid(self) -> Bool {
+  fine_scale <= @square.scale <= coarsest_scale and @square.is_aligned()
+}
+
 // What's known of a height. `high` is none if nothing limits it.
 pub data Range { low: i32, high: i32? }
 
@@ -52,6 +57,19 @@ pub fn Heights.new(cells: [i32?]) -> Heights {
   require cells.size == fine_side * fine_side
 
   Heights { cells: cells.map(height => height else no_height) }
+}
+
+// It's the right kind of tile for its size, and its heights are possible.
+pub spec fn Tile.suits(self, id: TileId) -> Bool {
+  match self {
+    :coarse(range) => id.square.scale != fine_scale
+      and range.high is some(high)
+      and id.layer.lowest <= range.low <= high <= id.layer.highest
+    :fine(heights) => id.square.scale == fine_scale and every height in heights.cells {
+      height == no_height or id.layer.lowest <= height <= id.layer.highest
+    }
+    :missing(_) => true
+  }
 }
 
 pub fn Tile.bounds(self) -> Range? {
@@ -85,6 +103,8 @@ type Malformed { problem: Text }
 
 // A tile with any mistake in it counts as missing, since the rest of it can't be trusted either.
 pub fn parse(id: TileId, body: [u8]) -> Tile {
+  claim result.suits(id)
+
   read_tile(id, body) catch e {
     match e {
       Malformed(malformed) => :missing(:malformed(malformed.problem))
@@ -97,8 +117,11 @@ fn read_tile(id: TileId, body: [u8]) -> Tile {
   if id.square.scale == fine_scale { return :fine(read_heights(id.layer, body)) }
 
   sent = json.decode<CoarseJson>(body)
-  if sent.low > sent.high { fail Malformed { problem: "low is above high" } }
-  :coarse(Range { low: centimetres(id.layer, sent.low), high: centimetres(id.layer, sent.high) })
+  (low, high) = (centimetres(id.layer, sent.low), centimetres(id.layer, sent.high))
+
+  // Rounding keeps the order, but the prover needs the second test to see that.
+  if sent.low > sent.high or low > high { fail Malformed { problem: "low is above high" } }
+  :coarse(Range { low, high })
 }
 
 fn read_heights(layer: Layer, body: [u8]) -> Heights {

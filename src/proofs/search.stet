@@ -13,6 +13,10 @@ spec fn Patch.is_measured_against(self, zone: Zone) -> Bool {
   zone.floor_over(@square) == @floor and @greatest_depth == @surface.greatest_depth(@floor)
 }
 
+spec fn is_tile_or_larger(square: Square) -> Bool {
+  square.is_aligned() and square.scale >= tiles.fine_scale
+}
+
 spec fn bounds_cell(zone: Zone, square: Square, cell: Cell) -> Bool {
   if zone.floor_at(cell) is some(floor) {
     zone.floor_over(square) is some(lower) and lower <= floor

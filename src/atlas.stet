@@ -1,6 +1,8 @@
 // Every tile that this run has asked for. One that didn't come is kept too, with the reason.
+part proofs/atlas
+
 import ./grid { Cell, Square }
-import ./tiles { Layer, Tile, TileId }
+import ./tiles { Layer, Range, Tile, TileId }
 
 pub type Atlas { pub readonly tiles: Map<TileId, Tile> }
   claim every id, tile in @tiles { id.is_valid() and tile.suits(id) }
@@ -27,6 +29,27 @@ pub spec fn Atlas.allows(self, spot: Spot) -> Bool {
       range.has(spot.height(id.layer))
     }
   }
+}
+
+// At this cell, the first tile goes beyond the bounds of the second, which is larger.
+pub spec fn Atlas.contradicts(self, inner: TileId, outer: TileId, cell: Cell) -> Bool {
+  inner.layer == outer.layer
+    and inner.square.scale < outer.square.scale
+    and inner.square.has(cell)
+    and outer.square.has(cell)
+    and @tiles.get(inner)?.range_at(cell) is some(range)
+    and @tiles.get(outer)?.range_at(cell) is some(bounds)
+    and not range.is_within(bounds)
+}
+
+pub spec fn Atlas.is_contradicted(self, outer: TileId) -> Bool {
+  any inner: TileId {
+    any cell: Cell { @contradicts(inner, outer, cell) }
+  }
+}
+
+pub spec fn Atlas.is_consistent(self) -> Bool {
+  every id: TileId { not @is_contradicted(id) }
 }
 
 pub fn Atlas.tile(self, layer: Layer, square: Square) -> read Tile? {
@@ -71,23 +94,55 @@ fn ask(ids: [TileId], fetch: fn([TileId]) -> List<Tile>) -> List<Tile> {
 // when a server's coarse tiles are out of date. Returns whether there were any.
 pub fn Atlas.discard_contradicted(edit self) -> Bool {
   claim result or identical(self, old self)
+  claim @is_consistent()
+  claim every id: TileId {
+    if (old self).is_contradicted(id) {
+      @tiles.get(id) is some(:missing(:contradicted))
+    } else {
+      @tiles.get(id) == (old @tiles).get(id)
+    }
+  }
 
   contradicted = @contradicted()
-  for id in contradicted { @tiles[id] = :missing(:contradicted) }
+  for id in contradicted {
+    invariant every other: TileId {
+      if contradicted.has(other) and not _rest.has(other) {
+        @tiles.get(other) is some(:missing(:contradicted))
+      } else {
+        @tiles.get(other) == (old @tiles).get(other)
+      }
+    }
+
+    @tiles[id] = :missing(:contradicted)
+  }
+
   not contradicted.is_empty()
 }
 
 fn Atlas.contradicted(self) -> Set<TileId> {
-  claim every id in result { @tiles.has(id) }
+  claim every id: TileId { result.has(id) == @is_contradicted(id) }
 
   var found = Set<TileId>()
   for id, tile in @tiles {
+    invariant every outer in found { @is_contradicted(outer) }
+    invariant every inner: TileId {
+      _rest.has(inner) or @has_found(found, inner, tiles.coarsest_scale + 1)
+    }
+
     extent = tile.extent() else continue
-    corner = Cell { east: id.square.west, north: id.square.south }
-    for scale in id.square.scale + 1..=tiles.coarsest_scale {
-      square = corner.square(scale)
+    spec earlier = found
+    for scale in id.square.scale + 1..tiles.coarsest_scale + 1 {
+      invariant every outer in earlier { found.has(outer) }
+      invariant every outer in found { @is_contradicted(outer) }
+      invariant @has_found(found, id, scale)
+
+      proof found_by_corner(id.square, scale)
+      square = id.square.corner().square(scale)
       bounds = @tile(id.layer, square)?.bounds() else continue
-      if not bounds.covers(extent) { found.add(TileId { layer: id.layer, square }) }
+      if not bounds.covers(extent) {
+        proof is_contradicted_by_extent(self, id, tile, extent, scale)
+        found.add(TileId { layer: id.layer, square })
+      }
     }
   }
 

@@ -57,10 +57,30 @@ pub fn Square.quarters(self) -> [Square; 4] {
   ]
 }
 
+pub fn Square.corner(self) -> Cell { Cell { east: @west, north: @south } }
+
 pub fn Cell.as_square(self) -> Square { Square { west: @east, south: @north, scale: 0 } }
 
 // Returns the square of this scale that holds the cell. Its corner is at a multiple of its side.
 pub fn Cell.square(self, scale: Scale) -> Square {
+  require scale < whole_map.scale
+  claim never panics
+
   side = 1 << scale
   Square { west: @east - @east.floor_mod(side), south: @north - @north.floor_mod(side), scale }
+}
+
+// Of the aligned squares of each scale, just one holds a cell.
+pub proof fn one_square_holds(cell: Cell, square: Square) {
+  require square.scale < whole_map.scale
+  claim (square.is_aligned() and square.has(cell)) == (cell.square(square.scale) == square) by {
+    cases square.scale
+  }
+}
+
+// If two aligned squares meet, the larger holds all of the smaller.
+pub proof fn squares_nest(inner: Square, outer: Square, shared: Cell, cell: Cell) {
+  require inner.is_aligned(), outer.is_aligned(), inner.scale <= outer.scale
+  require inner.has(shared), outer.has(shared), inner.has(cell)
+  claim outer.has(cell)
 }

@@ -42,6 +42,9 @@ pub fn survey(
 ) -> List<Finding> {
   claim are_right(result, zones, precision, atlas)
 
+  // Tiles that contradict each other would allow no spot, and make the other claims empty.
+  claim atlas.is_consistent()
+
   // Nobody builds a link that's obstructed, or gives up on one that isn't.
   claim every at, finding in result {
     every spot: Spot {

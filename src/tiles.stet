@@ -1,4 +1,6 @@
 // Height tiles, and how to read the JSON that a server sends for one. Heights are in centimetres.
+part proofs/tiles
+
 import json { Json }
 import ./grid { Cell, Square }
 
@@ -32,6 +34,10 @@ pub data Range { low: i32, high: i32? }
 
 pub spec fn Range.has(self, height: Int) -> Bool {
   @low <= height and if @high is some(high) { height <= high }
+}
+
+pub spec fn Range.is_within(self, outer: Range) -> Bool {
+  outer.low <= @low and if outer.high is some(top) { @high is some(high) and high <= top }
 }
 
 pub fn Range.is_exact(self) -> Bool { @high == @low }
@@ -78,6 +84,11 @@ pub fn Tile.bounds(self) -> Range? {
 
 // Returns the lowest and highest of the heights that this tile gives, if it gives any.
 pub fn Tile.extent(self) -> Range? {
+  claim if result is some(extent) { @has_ends(extent) }
+  claim every cell: Cell {
+    if @range_at(cell) is some(range) { result is some(extent) and range.is_within(extent) }
+  }
+
   :fine(heights) = self else return @bounds()
   known = heights.cells.filter(height => height != no_height)
   Range { low: try known.min(), high: try known.max() }

@@ -52,6 +52,50 @@ pub spec fn Atlas.is_consistent(self) -> Bool {
   every id: TileId { not @is_contradicted(id) }
 }
 
+// What the smallest tile that gives this cell a height says, of those of this scale and up.
+pub spec fn Atlas.range_at(self, layer: Layer, cell: Cell, scale: Int) -> Range {
+  require scale >= tiles.fine_scale
+  claim layer.lowest <= result.low and if result.high is some(high) { result.low <= high }
+  decreases max(tiles.coarsest_scale + 1 - scale, 0)
+
+  if scale > tiles.coarsest_scale { return layer.unknown() }
+  @tile(layer, cell.square(scale))?.range_at(cell) else @range_at(layer, cell, scale + 1)
+}
+
+// The least that could be at a cell, by its most detailed tiles.
+pub spec fn Atlas.lowest(self, cell: Cell) -> Spot {
+  Spot {
+    cell,
+    terrain: @range_at(:terrain, cell, tiles.fine_scale).low,
+    building: @range_at(:buildings, cell, tiles.fine_scale).low,
+  }
+}
+
+// The most that could be there.
+pub spec fn Atlas.highest(self, cell: Cell) -> Spot {
+  Spot {
+    cell,
+    terrain: @range_at(:terrain, cell, tiles.fine_scale).top(),
+    building: @range_at(:buildings, cell, tiles.fine_scale).top(),
+  }
+}
+
+// Tiles that don't contradict each other allow something at every cell, so a claim about all that
+// they allow leaves no cell out.
+pub proof fn extremes_are_allowed(atlas: Atlas, cell: Cell) {
+  require atlas.is_consistent()
+  claim atlas.allows(atlas.lowest(cell)) and atlas.allows(atlas.highest(cell))
+
+  prove every id, tile in atlas.tiles {
+    if id.square.has(cell) and tile.range_at(cell) is some(range) {
+      atlas.range_at(id.layer, cell, tiles.fine_scale).is_within(range)
+    }
+  } by {
+    grid.one_square_holds(cell, id.square)
+    detail_narrows(atlas, id.layer, cell, tiles.fine_scale, id.square.scale)
+  }
+}
+
 pub fn Atlas.tile(self, layer: Layer, square: Square) -> read Tile? {
   @tiles.get(TileId { layer, square })
 }

@@ -1,6 +1,7 @@
 // Surveys all the links together, in rounds. In each, every search goes as far as it can, and then
 // the tiles that they need are fetched as one batch. So two links never race for the same tile.
-import ./atlas { Atlas, Spot }
+import ./atlas { Atlas, Spot, extremes_are_allowed }
+import ./grid { Cell }
 import ./search { Finding, Precision, Search }
 import ./tiles { Tile, TileId }
 import ./zone { Zone }
@@ -44,6 +45,11 @@ pub fn survey(
 
   // Tiles that contradict each other would allow no spot, and make the other claims empty.
   claim atlas.is_consistent()
+  claim every cell: Cell {
+    atlas.allows(atlas.lowest(cell)) and atlas.allows(atlas.highest(cell))
+  } by {
+    extremes_are_allowed(atlas, cell)
+  }
 
   // Nobody builds a link that's obstructed, or gives up on one that isn't.
   claim every at, finding in result {

@@ -36,6 +36,10 @@ pub spec fn Range.has(self, height: Int) -> Bool {
   @low <= height and if @high is some(high) { height <= high }
 }
 
+pub spec fn Range.top(self) -> Int {
+  if @high is some(high) { high } else { Int.max_value() }
+}
+
 pub spec fn Range.is_within(self, outer: Range) -> Bool {
   outer.low <= @low and if outer.high is some(top) { @high is some(high) and high <= top }
 }

@@ -1,4 +1,5 @@
-// Why comparing a tile with the squares over its corner finds every contradiction.
+// Why comparing a tile with the squares over its corner finds every contradiction, and why the
+// tiles over a cell then narrow its height down.
 part of atlas
 
 // The set has each tile that `inner` contradicts, of those under this scale.
@@ -46,5 +47,35 @@ proof fn is_contradicted_by_extent(
     if id.square.has(cell) { outer.square.has(cell) }
   } by {
     grid.squares_nest(id.square, outer.square, id.square.corner(), cell)
+  }
+}
+
+pub proof fn detail_narrows(atlas: Atlas, layer: Layer, cell: Cell, small: Int, large: Int) {
+  require atlas.is_consistent(), tiles.fine_scale <= small <= large
+  claim atlas.range_at(layer, cell, small).is_within(atlas.range_at(layer, cell, large))
+  decreases large - small
+
+  if small < large {
+    detail_narrows(atlas, layer, cell, small + 1, large)
+    if small <= tiles.coarsest_scale { tile_is_within(atlas, layer, cell, small, small + 1) }
+  }
+}
+
+proof fn tile_is_within(atlas: Atlas, layer: Layer, cell: Cell, small: Int, large: Int) {
+  require atlas.is_consistent(), tiles.fine_scale <= small <= tiles.coarsest_scale, small < large
+  claim if atlas.tile(layer, cell.square(small))?.range_at(cell) is some(range) {
+    range.is_within(atlas.range_at(layer, cell, large))
+  }
+
+  decreases max(tiles.coarsest_scale + 1 - large, 0)
+
+  if large <= tiles.coarsest_scale {
+    tile_is_within(atlas, layer, cell, small, large + 1)
+    inner = TileId { layer, square: cell.square(small) }
+    outer = TileId { layer, square: cell.square(large) }
+    grid.one_square_holds(cell, inner.square)
+    grid.one_square_holds(cell, outer.square)
+    prove not atlas.is_contradicted(outer)
+    prove not atlas.contradicts(inner, outer, cell)
   }
 }

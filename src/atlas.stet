@@ -52,6 +52,11 @@ pub spec fn Atlas.is_consistent(self) -> Bool {
   every id: TileId { not @is_contradicted(id) }
 }
 
+// It has all of the other's tiles, and any more that it has don't contradict them or each other.
+pub spec fn Atlas.extends(self, part: Atlas) -> Bool {
+  @is_consistent() and every id, tile in part.tiles { @tiles.get(id) == tile }
+}
+
 // What the smallest tile that gives this cell a height says, of those of this scale and up.
 pub spec fn Atlas.range_at(self, layer: Layer, cell: Cell, scale: Int) -> Range {
   require scale >= tiles.fine_scale

@@ -3,7 +3,7 @@
 // or can't beat an obstruction that was already found.
 //
 // A search fetches nothing itself. It pauses and names the tiles that it needs.
-part proofs/search
+part proofs/search, proofs/skipping
 
 import ./atlas { Atlas, Spot }
 import ./grid { Cell, Square }
@@ -54,6 +54,33 @@ pub spec fn Finding.is_complete(self, precision: Precision) -> Bool {
   @verdict() is not :unknown and @enough is not none and if precision is :exact { @is_exact() }
 }
 
+// Reading all the tiles, and checking this cell against them, would add nothing to the finding.
+pub spec fn Finding.misses_nothing_at(
+  self,
+  all: Atlas,
+  zone: Zone,
+  precision: Precision,
+  cell: Cell,
+) -> Bool {
+  depth = @worst?.depth else 0
+  is_finished = precision is :exact or @worst is none
+  (if is_finished { stays_within(zone, all.lowest(cell), depth) })
+    and if @gap is some(gap) and gap.cell == cell {
+      gap.is_in(all) and not stays_within(zone, all.highest(cell), depth) and match @enough {
+        some(enough) => if is_finished { reaches(zone, all.highest(cell), enough) }
+        none => any layer in Layer.all { all.range_at(layer, cell, tiles.fine_scale).high is none }
+      }
+    }
+}
+
+// The fine tile was asked for, and gave the cell no height.
+pub spec fn Gap.is_in(self, atlas: Atlas) -> Bool {
+  @tile.square.scale == tiles.fine_scale
+    and @tile.square.has(@cell)
+    and atlas.tiles.get(@tile) is some(tile)
+    and tile.range_at(@cell) is none
+}
+
 // What's known of the heights in a square.
 data Surface { terrain: Range, buildings: Range }
 
@@ -73,6 +100,12 @@ fn Surface.greatest_depth(self, floor: Floor) -> Int {
   terrain = @terrain.high else return unlimited
   buildings = @buildings.high else return unlimited
   Int(terrain) + buildings - floor
+}
+
+// Returns the layer to blame for a doubt about one cell.
+fn Surface.lacking_layer(self) -> Layer {
+  lacks_buildings = @terrain.is_exact() or (@terrain.high is not none and @buildings.high is none)
+  if lacks_buildings { :buildings } else { :terrain }
 }
 
 // A doubtful square, with what the larger tiles say of it. Its own tiles haven't been read yet.
@@ -96,7 +129,7 @@ pub type Search {
 }
   claim every patch in @open { patch.is_measured_against(@zone) }
   claim every patch in @open { is_tile_or_larger(patch.square) }
-  claim if @worst is some(worst) { 0 < worst.depth < unlimited }
+  claim if @worst is some(worst) { 0 < worst.depth <= 1 << 62 }
   claim @gap_depth == 0 or @gap is not none
   claim @skipped_depth < unlimited
   claim if @precision is :exact or @worst is none { @skipped_depth <= (@worst?.depth else 0) }
@@ -107,6 +140,8 @@ pub fn Search.new(zone: Zone, precision: Precision = :exact) -> Search {
   claim every spot: Spot {
     if spot.is_possible() { result.accounts_for(spot) }
   }
+
+  claim every column: Column { result.follows(column) }
 
   var search = Search { zone, precision }
   unknown = Surface { terrain: Layer.terrain.unknown(), buildings: Layer.buildings.unknown() }
@@ -120,6 +155,10 @@ pub fn Search.advance(edit self, atlas: Atlas) -> List<TileId> {
   claim every id in result { id.is_valid() }
   claim every spot: Spot {
     if atlas.allows(spot) and (old self).accounts_for(spot) { @accounts_for(spot) }
+  }
+
+  claim every column: Column {
+    if column.all.extends(atlas) and (old self).follows(column) { @follows(column) }
   }
 
   loop {
@@ -140,6 +179,12 @@ pub fn Search.finding(self) -> Finding {
   require @open.is_empty()
   claim every spot: Spot {
     if @accounts_for(spot) { result.is_true_of(@zone, spot) }
+  }
+
+  claim every column: Column {
+    if @follows(column) {
+      result.misses_nothing_at(column.all, @zone, @precision, column.cell)
+    }
   }
 
   claim if result.gap is none { result.is_complete(@precision) }
@@ -166,7 +211,12 @@ fn Search.skip(edit self, patch: Patch) {
     if (old self).accounts_for(spot) { @accounts_for(spot) }
   }
 
+  claim every column: Column {
+    if (old self).follows(column) { @follows(column) }
+  }
+
   proof floor_bounds_every_cell(@zone, patch.square)
+  proof bounds_hold_the_lowest(patch.square.scale + 1)
 
   _ = @open.pop()
   @skipped_depth = max(@skipped_depth, patch.greatest_depth)
@@ -179,6 +229,8 @@ fn Search.try_coarse_bounds(edit self, patch: Patch) {
     if patch.allows(spot) { @keeps(old self, spot) }
   }
 
+  claim every column: Column { @keeps_up(old self, column) }
+
   square = patch.square
   if square.scale > tiles.fine_scale { return }
   for north in square.south..square.south + square.side() {
@@ -190,6 +242,8 @@ fn Search.try_coarse_bounds(edit self, patch: Patch) {
 }
 
 fn Search.wanted(self, next: Patch, atlas: Atlas) -> List<TileId> {
+  claim every id in result { id.is_valid() }
+
   @open.last_items(patches_at_once)
     .filter(patch => patch == next or @is_worth_fetching_early(patch))
     .flat_map(patch => @tiles_to_fetch(patch, atlas))
@@ -205,6 +259,8 @@ fn Search.is_worth_fetching_early(self, patch: Patch) -> Bool {
 }
 
 fn Search.tiles_to_fetch(self, patch: Patch, atlas: Atlas) -> List<TileId> {
+  claim every id in result { id.square == patch.square and @needs(patch, id.layer, atlas) }
+
   Layer.all
     .filter(layer => @needs(patch, layer, atlas) and atlas.tile(layer, patch.square) is none)
     .map(layer => TileId { layer, square: patch.square })
@@ -234,7 +290,14 @@ fn Search.add_if_doubtful(edit self, square: Square, surface: Surface) {
     }
   }
 
+  claim every column: Column {
+    if not square.has(column.cell) or surface == column.surface(square.scale + 1) {
+      @keeps_up(old self, column) and if square.has(column.cell) { @has_seen(column) }
+    }
+  }
+
   proof floor_bounds_every_cell(@zone, square)
+  proof bounds_hold_the_lowest(square.scale + 1)
   floor = @zone.floor_over(square) else return
   greatest_depth = surface.greatest_depth(floor)
   if greatest_depth <= @depth() { return }
@@ -245,8 +308,9 @@ fn Search.add_if_doubtful(edit self, square: Square, surface: Surface) {
 
 // Where a tile is missing, the larger tiles' bounds still hold, and smaller tiles may be there.
 fn Search.read(edit self, patch: Patch, atlas: Atlas) {
-  proved require is_tile_or_larger(patch.square)
+  proved require @is_ready_for(patch, atlas)
   claim @has_read(old self, patch, atlas)
+  claim @has_followed(old self, patch, atlas)
 
   square = patch.square
   if square.scale <= tiles.fine_scale { return @read_cells(patch, atlas) }
@@ -256,20 +320,25 @@ fn Search.read(edit self, patch: Patch, atlas: Atlas) {
     buildings: atlas.tile(:buildings, square)?.bounds() else patch.surface.buildings,
   }
 
+  proof coarse_tiles_suffice(self, patch, atlas, surface)
   for quarter in square.quarters() { @add_if_doubtful(quarter, surface) }
 }
 
 fn Search.read_cells(edit self, patch: Patch, atlas: Atlas) {
+  proved require @is_ready_for(patch, atlas) and patch.square.scale == tiles.fine_scale
   claim @has_read(old self, patch, atlas)
+  claim @has_followed(old self, patch, atlas)
 
   square = patch.square
   terrain = atlas.tile(:terrain, square)
   buildings = atlas.tile(:buildings, square)
   for north in square.south..square.south + square.side() {
     invariant @has_read_up_to(old self, patch, atlas, square.west, north)
+    invariant @has_followed_up_to(old self, patch, atlas, square.west, north)
 
     for east in square.west..square.west + square.side() {
       invariant @has_read_up_to(old self, patch, atlas, east, north)
+      invariant @has_followed_up_to(old self, patch, atlas, east, north)
 
       cell = Cell { east, north }
       floor = @zone.floor_at(cell) else continue
@@ -278,6 +347,7 @@ fn Search.read_cells(edit self, patch: Patch, atlas: Atlas) {
         buildings: buildings?.range_at(cell) else patch.surface.buildings,
       }
 
+      proof fine_tiles_suffice(old self, patch, atlas, cell, surface, floor)
       @read_cell(square, cell, surface, floor)
     }
   }
@@ -288,6 +358,13 @@ fn Search.read_cell(edit self, square: Square, cell: Cell, surface: Surface, flo
   claim every spot: Spot {
     if spot.cell != cell or surface.allows(spot) {
       @keeps(old self, spot) and if spot.cell == cell { @covers(spot) }
+    }
+  }
+
+  claim @depth() >= (old self).depth()
+  claim every column: Column {
+    if column.cell != cell or surface.stands_for(column, square, floor, (old self).depth()) {
+      @keeps_up(old self, column) and if column.cell == cell { @has_seen(column) }
     }
   }
 
@@ -310,9 +387,6 @@ fn Search.note_gap(edit self, square: Square, cell: Cell, surface: Surface, floo
   depth = surface.greatest_depth(floor)
   if depth <= max(@depth(), @gap_depth) { return }
 
-  lacks_buildings = surface.terrain.is_exact()
-    or (surface.terrain.high is not none and surface.buildings.high is none)
-  layer: Layer = if lacks_buildings { :buildings } else { :terrain }
-  @gap = Gap { cell, tile: TileId { layer, square } }
+  @gap = Gap { cell, tile: TileId { layer: surface.lacking_layer(), square } }
   @gap_depth = depth
 }

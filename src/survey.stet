@@ -1,8 +1,10 @@
 // Surveys all the links together, in rounds. In each, every search goes as far as it can, and then
 // the tiles that they need are fetched as one batch. So two links never race for the same tile.
+part proofs/survey
+
 import ./atlas { Atlas, Spot, extremes_are_allowed }
 import ./grid { Cell }
-import ./search { Finding, Precision, Search }
+import ./search { Column, Finding, Precision, Search, Verdict, stays_within }
 import ./tiles { Tile, TileId }
 import ./zone { Zone }
 
@@ -21,15 +23,24 @@ pub spec fn are_right(
   }
 }
 
-spec fn are_on_track(
-  searches: [Search],
+// The verdict of checking every cell against its most detailed tiles, and skipping none.
+pub spec fn verdict_from(all: Atlas, zone: Zone) -> Verdict {
+  if any cell: Cell { not stays_within(zone, all.lowest(cell), 0) } { return :blocked }
+  if every cell: Cell { stays_within(zone, all.highest(cell), 0) } { :clear } else { :unknown }
+}
+
+// Fetching the rest of the tiles would add nothing to any finding, unless they contradict these.
+pub spec fn miss_nothing(
+  findings: [Finding],
   zones: [Zone],
   precision: Precision,
   atlas: Atlas,
 ) -> Bool {
-  searches.size == zones.size and every at, search in searches {
-    search.zone == zones[at] and search.precision == precision and every spot: Spot {
-      if atlas.allows(spot) { search.accounts_for(spot) }
+  findings.size == zones.size and every at, finding in findings {
+    every column: Column {
+      if column.all.extends(atlas) {
+        finding.misses_nothing_at(column.all, zones[at], precision, column.cell)
+      }
     }
   }
 }
@@ -42,6 +53,7 @@ pub fn survey(
   fetch: fn([TileId]) -> List<Tile>,
 ) -> List<Finding> {
   claim are_right(result, zones, precision, atlas)
+  claim miss_nothing(result, zones, precision, atlas)
 
   // Tiles that contradict each other would allow no spot, and make the other claims empty.
   claim atlas.is_consistent()
@@ -51,21 +63,39 @@ pub fn survey(
     extremes_are_allowed(atlas, cell)
   }
 
+  // Skipping tiles gives the same verdict as reading them all, and that includes "unknown".
+  claim every all: Atlas {
+    if all.extends(atlas) {
+      every at, finding in result { finding.verdict() == verdict_from(all, zones[at]) }
+    }
+  } by {
+    verdicts_agree(result, zones, precision, atlas, all)
+  }
+
+  // Nobody is sent after data that came, or that couldn't matter.
+  claim every finding in result {
+    if finding.verdict() is :unknown { finding.gap is not none }
+  }
+
+  claim every at, finding in result {
+    if finding.gap is some(gap) {
+      gap.is_in(atlas) and not stays_within(zones[at], atlas.highest(gap.cell), 0)
+    }
+  } by {
+    if finding.gap is some(gap) { prove Column.of(atlas, gap.cell).all.extends(atlas) }
+  }
+
   // Nobody builds a link that's obstructed, or gives up on one that isn't.
   claim every at, finding in result {
     every spot: Spot {
-      if atlas.allows(spot) and finding.verdict() is :clear {
-        search.stays_within(zones[at], spot, 0)
-      }
+      if atlas.allows(spot) and finding.verdict() is :clear { stays_within(zones[at], spot, 0) }
     }
   }
 
   claim every at, finding in result {
     if finding.verdict() is :blocked {
       finding.worst is some(worst) and every spot: Spot {
-        if atlas.allows(spot) and spot.cell == worst.cell {
-          not search.stays_within(zones[at], spot, 0)
-        }
+        if atlas.allows(spot) and spot.cell == worst.cell { not stays_within(zones[at], spot, 0) }
       }
     }
   }
@@ -86,10 +116,12 @@ fn search_all(
   fetch: fn([TileId]) -> List<Tile>,
 ) -> List<Finding> {
   claim are_right(result, zones, precision, atlas)
+  claim miss_nothing(result, zones, precision, atlas)
 
   var searches = zones.map(zone => Search(zone, precision))
   loop {
     invariant are_on_track(searches, zones, precision, atlas)
+    invariant are_following(searches, atlas)
 
     var wanted = List<TileId>()
     for edit search in searches { wanted.append(search.advance(atlas)) }

@@ -81,6 +81,18 @@ pub spec fn Gap.is_in(self, atlas: Atlas) -> Bool {
     and tile.range_at(@cell) is none
 }
 
+// The larger tiles over this cell let something in the tile's square reach the zone, and don't
+// already give the height in the tile's layer.
+pub spec fn leaves_doubt(all: Atlas, zone: Zone, id: TileId, cell: Cell) -> Bool {
+  require id.is_valid()
+
+  above = id.square.scale + 1
+  top = all.range_at(:terrain, cell, above).top() + all.range_at(:buildings, cell, above).top()
+  zone.floor_over(id.square) is some(floor)
+    and top > floor
+    and not all.range_at(id.layer, cell, above).is_exact()
+}
+
 // What's known of the heights in a square.
 data Surface { terrain: Range, buildings: Range }
 
@@ -153,6 +165,7 @@ pub fn Search.new(zone: Zone, precision: Precision = :exact) -> Search {
 // there are none, the search is over.
 pub fn Search.advance(edit self, atlas: Atlas) -> List<TileId> {
   claim every id in result { id.is_valid() }
+  claim every id in result { @has_reason_for(id) }
   claim every spot: Spot {
     if atlas.allows(spot) and (old self).accounts_for(spot) { @accounts_for(spot) }
   }
@@ -242,7 +255,9 @@ fn Search.try_coarse_bounds(edit self, patch: Patch) {
 }
 
 fn Search.wanted(self, next: Patch, atlas: Atlas) -> List<TileId> {
+  proved require @is_worth_reading(next)
   claim every id in result { id.is_valid() }
+  claim every id in result { @has_reason_for(id) }
 
   @open.last_items(patches_at_once)
     .filter(patch => patch == next or @is_worth_fetching_early(patch))

@@ -4,7 +4,7 @@ part proofs/survey
 
 import ./atlas { Atlas, Spot, extremes_are_allowed }
 import ./grid { Cell }
-import ./search { Column, Finding, Precision, Search, Verdict, stays_within }
+import ./search { Column, Finding, Precision, Search, Verdict, leaves_doubt, stays_within }
 import ./tiles { Tile, TileId }
 import ./zone { Zone }
 
@@ -41,6 +41,15 @@ pub spec fn miss_nothing(
       if column.all.extends(atlas) {
         finding.misses_nothing_at(column.all, zones[at], precision, column.cell)
       }
+    }
+  }
+}
+
+// However the larger tiles that aren't here yet turned out, this link would need a closer look.
+pub spec fn needs(zone: Zone, id: TileId, atlas: Atlas) -> Bool {
+  id.is_valid() and every column: Column {
+    if column.all.extends(atlas) and id.square.has(column.cell) {
+      leaves_doubt(column.all, zone, id, column.cell)
     }
   }
 }
@@ -85,6 +94,13 @@ pub fn survey(
     if finding.gap is some(gap) { prove Column.of(atlas, gap.cell).all.extends(atlas) }
   }
 
+  // A tile is fetched only where the larger ones leave some link in doubt.
+  claim before Atlas.load(held, wanted, _) {
+    every id in wanted {
+      any zone in zones { needs(zone, id, held) }
+    }
+  }
+
   // Nobody builds a link that's obstructed, or gives up on one that isn't.
   claim every at, finding in result {
     every spot: Spot {
@@ -117,6 +133,12 @@ fn search_all(
 ) -> List<Finding> {
   claim are_right(result, zones, precision, atlas)
   claim miss_nothing(result, zones, precision, atlas)
+
+  claim before Atlas.load(held, wanted, _) {
+    every id in wanted {
+      any zone in zones { needs(zone, id, held) }
+    }
+  }
 
   var searches = zones.map(zone => Search(zone, precision))
   loop {

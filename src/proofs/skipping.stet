@@ -52,6 +52,14 @@ spec fn Search.keeps_up(self, earlier: Search, column: Column) -> Bool {
     and if earlier.has_seen(column) { @has_seen(column) }
 }
 
+pub spec fn Search.has_reason_for(self, id: TileId) -> Bool {
+  id.is_valid() and every column: Column {
+    if @follows(column) and id.square.has(column.cell) {
+      leaves_doubt(column.all, @zone, id, column.cell)
+    }
+  }
+}
+
 // The atlas has each of the patch's tiles that the search needs.
 spec fn Search.is_ready_for(self, patch: Patch, atlas: Atlas) -> Bool {
   is_tile_or_larger(patch.square)

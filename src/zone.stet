@@ -185,6 +185,30 @@ fn Zone.lowest_sight_line(self, stretch: Span) -> Int {
   @start.altitude + products(stretch.low, stretch.high, @rise).low.floor_div(@length)
 }
 
+pub spec fn Antenna.is_above(self, lower: Antenna, extra: Int) -> Bool {
+  @east == lower.east and @north == lower.north and @altitude == lower.altitude + extra
+}
+
+// Raising both masts lifts the floor by just as much, over the same cells. So a depth into the zone
+// is the extra height that's needed, no more and no less.
+pub proof fn raising_lifts_the_floor(
+  masts: (Antenna, Antenna),
+  raised: (Antenna, Antenna),
+  extra: Int,
+  frequency: Gigahertz,
+  criteria: Criteria,
+  cell: Cell,
+) {
+  require raised.0.is_above(masts.0, extra), raised.1.is_above(masts.1, extra)
+  claim if Zone(masts.0, masts.1, frequency, criteria) returns low
+      and Zone(raised.0, raised.1, frequency, criteria) returns high {
+    match low.floor_at(cell) {
+      some(floor) => high.floor_at(cell) is some(lifted) and lifted == floor + extra
+      none => high.floor_at(cell) is none
+    }
+  }
+}
+
 // Nothing that's under a square's floor can reach the zone in any cell of that square.
 pub proof fn floor_bounds_its_cells(zone: Zone, square: Square, cell: Cell) {
   require square.has(cell)

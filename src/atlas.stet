@@ -117,6 +117,7 @@ pub fn Atlas.load(edit self, wanted: [TileId], fetch: fn([TileId]) -> List<Tile>
     }
   }
 
+  claim @has_all_asked_for()
   claim every id in wanted { @tiles.has(id) }
   claim every id, tile in old @tiles { @tiles.get(id) == tile }
   claim every spot: Spot {
@@ -131,7 +132,18 @@ pub fn Atlas.load(edit self, wanted: [TileId], fetch: fn([TileId]) -> List<Tile>
   }
 }
 
-fn ask(ids: [TileId], fetch: fn([TileId]) -> List<Tile>) -> List<Tile> {
+pub spec fn was_asked_for(id: TileId) -> Bool {
+  any ask(ids, _) returned _ { ids.has(id) }
+}
+
+pub spec fn Atlas.has_all_asked_for(self) -> Bool {
+  every ask(ids, _) returned _ {
+    every id in ids { @tiles.has(id) }
+  }
+}
+
+// Only `load` calls this. It's public so that claims about a whole run can name it.
+pub fn ask(ids: [TileId], fetch: fn([TileId]) -> List<Tile>) -> List<Tile> {
   claim result.size == ids.size and every at, tile in result { tile.suits(ids[at]) }
 
   answers = fetch(ids)

@@ -32,6 +32,18 @@ const data_missing: u8 = 1
 const bad_input: u8 = 2
 const output_lost: u8 = 3
 
+// No tile is asked for twice in a run, however many links cross it and however often they restart.
+claim before atlas.ask(ids, _) {
+  every id in ids { ids.count_of(id) == 1 and not atlas.was_asked_for(id) }
+}
+
+// Nothing else reaches the servers.
+claim never uses network except [servers.Servers.fetch_all]
+
+claim before servers.Servers.fetch_all(_, _) inside atlas.ask {
+  not servers.Servers.fetch_all called
+}
+
 fn read_links(options: Options) -> List<Link> {
   k_factor = options.k_factor else zone.standard_k_factor
   criteria = Criteria { clearance: options.clearance, k_factor }

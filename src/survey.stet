@@ -2,7 +2,7 @@
 // the tiles that they need are fetched as one batch. So two links never race for the same tile.
 part proofs/survey
 
-import ./atlas { Atlas, Spot, extremes_are_allowed }
+import ./atlas { Atlas, Spot, ask, extremes_are_allowed, was_asked_for }
 import ./grid { Cell }
 import ./search { Column, Finding, Precision, Search, Verdict, leaves_doubt, stays_within }
 import ./tiles { Tile, TileId }
@@ -117,6 +117,8 @@ pub fn survey(
   }
 
   loop {
+    invariant atlas.has_all_asked_for()
+
     findings = search_all(zones, precision, edit atlas, fetch)
 
     // Any link may have been cleared by a tile that another link showed to be wrong. Starting again
@@ -140,10 +142,18 @@ fn search_all(
     }
   }
 
+  claim atlas.has_all_asked_for() and every id, _ in (old atlas).tiles { atlas.tiles.has(id) }
+  claim before ask(ids, _) {
+    every id in ids {
+      ids.count_of(id) == 1 and not was_asked_for(id) and not (old atlas).tiles.has(id)
+    }
+  }
+
   var searches = zones.map(zone => Search(zone, precision))
   loop {
     invariant are_on_track(searches, zones, precision, atlas)
     invariant are_following(searches, atlas)
+    invariant atlas.has_all_asked_for() and every id, _ in (old atlas).tiles { atlas.tiles.has(id) }
 
     var wanted = List<TileId>()
     for edit search in searches { wanted.append(search.advance(atlas)) }

@@ -116,6 +116,12 @@ data Span { low: Int, high: Int } where -(1 << 61) <= low <= high <= 1 << 61
 // of the link's own length.
 fn Zone.project(self, square: Square, eastward: Step, northward: Step) -> Span {
   claim never panics
+  claim every east in [square.west, square.west + square.side()] {
+    every north in [square.south, square.south + square.side()] {
+      scaled = (east * 100 - @start.east) * eastward + (north * 100 - @start.north) * northward
+      result.low * @length <= scaled <= result.high * @length
+    }
+  }
 
   west = square.west * 100 - @start.east
   south = square.south * 100 - @start.north
@@ -152,14 +158,17 @@ type Bow = Int where 0 <= it <= max_length_metres * 100
 fn widest_bow(stretch: Span, length: Length) -> Bow {
   require 0 <= stretch.low and stretch.high <= length
   claim never panics
+  claim every d1 in stretch.low..=stretch.high { result * length >= d1 * (length - d1) }
 
   at = min(max(length / 2, stretch.low), stretch.high)
+  prove every d1 in stretch.low..=stretch.high { (at - d1) * (length - at - d1) >= 0 }
   (at * (length - at)).ceil_div(length)
 }
 
 fn Zone.bulge(self, bow: Bow) -> Int {
   claim never panics
   claim 0 <= result <= 1 << 58
+  claim result * @diameter >= bow * @length
 
   (bow * @length).ceil_div(@diameter)
 }
@@ -170,10 +179,18 @@ fn Zone.depth(self, bow: Bow, offset: Int) -> Int? {
   require offset >= 0
   claim never panics
   claim if result is some(depth) { 0 <= depth <= 1 << 58 }
+  claim if result is none { offset * offset * 10_000 > bow * @girth }
+  claim if result is some(depth) {
+    across = depth * @length / @slant_length
+    (across * across + offset * offset) * 10_000 >= bow * @girth
+  }
 
   radius_squared = (bow * @girth).ceil_div(10_000)
   if offset > radius_squared.isqrt() { return none }
   below = (radius_squared - offset * offset).isqrt() + 1
+  spec across = (below * @slant_length).ceil_div(@length) * @length / @slant_length
+  prove across >= below
+  prove across * across >= below * below
   (below * @slant_length).ceil_div(@length)
 }
 
@@ -181,6 +198,9 @@ fn Zone.lowest_sight_line(self, stretch: Span) -> Int {
   require 0 <= stretch.low and stretch.high <= @length
   claim never panics
   claim -(1 << 60) + @start.altitude <= result <= (1 << 60) + @start.altitude
+  claim every along in [stretch.low, stretch.high] {
+    (result - @start.altitude) * @length <= along * @rise
+  }
 
   @start.altitude + products(stretch.low, stretch.high, @rise).low.floor_div(@length)
 }

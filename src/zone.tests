@@ -85,3 +85,46 @@ test "a square's floor is no higher than its cells'" (x: Offset, y: Offset, perc
     expect zone.floor_over(cell.square(scale)) is some(lower) and lower <= floor
   }
 }
+
+// This reaches what the test of the cigar doesn't: the ends, short and steep links, low frequencies
+// and the planner's criteria. The link's length is rounded, so a point keeps 2 cm inside its cell.
+test "the floor is never above the handbook's, for any link and criteria" (seed: u64) {
+  var rng = random.new(seed)
+  (length, bearing) = (20.0 * 24_000.0.pow(rng.float()), rng.float() * 6.3)
+  start = Antenna { east: rng.below(100), north: rng.below(100), altitude: 500_000 }
+  end = Antenna {
+    east: whole((length * bearing.sin() * 100.0).round()),
+    north: whole((length * bearing.cos() * 100.0).round()),
+    altitude: 500_000 + whole((min(length, 5000.0) * (rng.float() * 200.0 - 100.0)).round()),
+  }
+
+  frequency = 0.03 * 9_999.0.pow(rng.float())
+  criteria = Criteria { clearance: 1 + rng.below(100), k_factor: 0.1 * 999.0.pow(rng.float()) }
+  zone = Zone(start, end, frequency, criteria)
+
+  (x, y) = (F64(end.east - start.east) / 100.0, F64(end.north - start.north) / 100.0)
+  z = F64(end.altitude - start.altitude) / 100.0
+  flat = x.hypot(y)
+  slant = flat.hypot(z)
+  for _ in 0..200 {
+    near_end = rng.float() * 3.0 / flat
+    t = [near_end, 1.0 - near_end, rng.float()][rng.below(3)]
+    radius =
+      (0.299792458 / frequency * slant * t * (1.0 - t)).sqrt() * F64(criteria.clearance) / 100.0
+    aside = radius * (rng.float() * 2.0 - 1.0)
+    east = F64(start.east) / 100.0 + t * x + aside * y / flat
+    north = F64(start.north) / 100.0 + t * y - aside * x / flat
+    if [east, north].any(at => (at - at.floor() - 0.5).abs() > 0.48) { continue }
+
+    bulge = t * (1.0 - t) * flat * flat / (2.0 * 6_371_000.0 * criteria.k_factor)
+    below = (radius * radius - aside * aside).sqrt() * slant / flat
+    floor = zone.floor_at(Cell { east: metre(east), north: metre(north) })
+      else panic("the zone is over this cell")
+    expect F64(floor) / 100.0 <= 5000.0 + t * z - bulge - below
+  }
+}
+
+test "a cell that only meets an end of the zone counts" {
+  zone = ten_kilometres(Criteria {})
+  expect zone.floor_at(Cell { east: each(-1, 10_000), north: 0 }) == 10_000 - 1
+}

@@ -11,6 +11,11 @@ test "an antenna is at its mast's height above the ground" {
     == Antenna { east: 100_000, north: -200_000, altitude: 15_050 }
 }
 
+test "a mast is read to the nearest centimetre" {
+  expect read_masts(header + "A,0.006,-0.004,0.003,0.003\n").get("A")
+    == Antenna { east: 1, north: 0, altitude: 1 }
+}
+
 test "columns may be in any order, among others" {
   pairs = "GHz,note, To,from\r\n5.8,maybe, Town ,Hill\r\n"
   [link] = read_pairs(pairs, read_masts(two_masts), Criteria {}) else panic("there's one pair")
@@ -39,6 +44,7 @@ test "a mistake in a mast is reported with its line" {
 test "a mistake in a pair is reported with its line" {
   (row, problem) = each(
     ("Hill,Port,6", "there's no mast named Port"),
+    ("Port,Hill,6", "there's no mast named Port"),
     ("Hill,Hill,6", "the masts are less than 1 m apart"),
     ("Hill,Far,6", "the masts are more than 500 km apart"),
     ("Hill,Town,5800", "ghz: must be from 0.03 to 300"),

@@ -208,6 +208,39 @@ test "a tile that fails is tried three times, and one that came malformed isn't 
   })
 }
 
+test "only a failure that may pass is tried again, and a redirect isn't followed" {
+  with_servers(() => {
+    path = "/v1/16384/0/0.json"
+    (status, tries) = each((each(408, 429, 500, 502, 503, 504), 3), (each(302, 403, 404, 501), 1))
+    headers: List<(Text, Text)> = [("location", "/v1/16384/16384/0.json")]
+    set_peer_behavior("terrain", Behavior { path, response: :status(status), headers })
+    since = checkpoint()
+    expect check_pairs("A,B,6\n").stdout == hill
+    expect since.outgoing_calls("GET {path}").size == tries + 1  // and one for the buildings
+    expect since.outgoing_calls("GET /v1/16384/16384/0.json").is_empty()
+  })
+}
+
+test "a tile has ten seconds to come" {
+  with_servers(() => {
+    (delay, verdict) = each((9s, "blocked"), (11s, "unknown"))
+    set_peer_behavior("terrain", Behavior { path: "/v1/64/256/0.json", delay })
+    expect check_pairs("A,B,6\n").stdout.starts_with("A to B (0.58 km, 6 GHz): {verdict}")
+  })
+}
+
+test "a stale tile that one link shows up clears no other, and nothing is fetched again" {
+  with_servers(() => {
+    // It's too low for the tower, and for the zone from A to C to be in doubt.
+    stale = Behavior { path: "/v1/16384/0/0.json", body: `{"low": 0, "high": 20}` }
+    set_peer_behavior("buildings", stale)
+    run = check_pairs("A,C,6\nA,B,6\n")
+    expect run.stdout == tower + hill and run.exit_code == 0
+    expect run.stderr.ends_with(", 1 of them missing or unusable.\n")
+    expect Set.of(Peers.asked).size == Peers.asked.size
+  })
+}
+
 test "whatever fails, each answer is the right one or admits that data is missing" {
   set_time_limit(120s)
   with_servers(() => {

@@ -30,6 +30,7 @@ test "a link takes one line, whatever its masts are called" {
 test "a blocked link says where, by what, and how much higher to go" {
   expect words(Finding { worst: roof, gap: none, enough: 305 })
     == "blocked by a building at E1350 N-1, 1.25 km along. Raise both masts by 3.05 m."
+  expect obstacle(Obstruction { ..roof, building: 305 }) == "a building"
   expect obstacle(Obstruction { ..roof, building: 304 }) == "terrain"
 }
 

@@ -14,6 +14,8 @@ fn parse_fine(first: [Str], count: Int) -> Tile {
 test "a coarse tile is read to the nearest centimetre" {
   expect parse_coarse(:terrain, `{"low": -3.456, "high": 120, "source": "lidar"}`)
     == :coarse(Range { low: -346, high: 12_000 })
+  expect parse_coarse(:terrain, `{"low": -3.454, "high": 1.006}`)
+    == :coarse(Range { low: -345, high: 101 })
 }
 
 test "a fine tile runs west to east, then south to north, and may have holes" {
@@ -33,6 +35,8 @@ test "a coarse tile that makes no sense is missing" {
     `{"low": 1}`,
     `{"low": 1, "high": null}`,
     `{"low": 2, "high": 1}`,
+    `{"low": 1.002, "high": 1.001}`,
+    `{"low": 0, "high": 90, "high": 5}`,
     `{"low": -9999, "high": -9999}`,
     `{"low": 0, "high": 1e300}`,
     `{"low": 0, "high": 12`,

@@ -31,8 +31,6 @@ pub fn Square.quarters(self) -> [Square; 4] {
   require @scale > 0
   claim every quarter in result {
     quarter.scale == @scale - 1 and if @is_aligned() { quarter.is_aligned() }
-  } by {
-    cases @scale
   }
 
   claim every cell: Cell {

@@ -349,6 +349,8 @@ fn Search.read_cells(edit self, patch: Patch, atlas: Atlas) {
   buildings = atlas.tile(:buildings, square)
   for north in square.south..square.south + square.side() {
     invariant @has_read_up_to(old self, patch, atlas, square.west, north)
+
+    // The rows so far also agree with the tiles that were skipped.
     invariant @has_followed_up_to(old self, patch, atlas, square.west, north)
 
     for east in square.west..square.west + square.side() {

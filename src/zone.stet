@@ -189,7 +189,6 @@ fn Zone.depth(self, bow: Bow, offset: Int) -> Int? {
   if offset > radius_squared.isqrt() { return none }
   below = (radius_squared - offset * offset).isqrt() + 1
   spec across = (below * @slant_length).ceil_div(@length) * @length / @slant_length
-  prove across >= below
   prove across * across >= below * below
   (below * @slant_length).ceil_div(@length)
 }

@@ -73,9 +73,6 @@ proof fn tile_is_within(atlas: Atlas, layer: Layer, cell: Cell, small: Int, larg
     tile_is_within(atlas, layer, cell, small, large + 1)
     inner = TileId { layer, square: cell.square(small) }
     outer = TileId { layer, square: cell.square(large) }
-    grid.one_square_holds(cell, inner.square)
-    grid.one_square_holds(cell, outer.square)
-    prove not atlas.is_contradicted(outer)
     prove not atlas.contradicts(inner, outer, cell)
   }
 }

@@ -51,18 +51,11 @@ proof fn depth_grows(zone: Zone, wide: Bow, near: Int, narrow: Bow, far: Int) {
     zone.depth(wide, near) is some(deep) and shallow <= deep
   }
 
-  quotients_grow(narrow * zone.girth, wide * zone.girth, 10_000)
   small = (narrow * zone.girth).ceil_div(10_000)
   large = (wide * zone.girth).ceil_div(10_000)
-  root_grows(small, large)
   if far <= small.isqrt() {
     prove near * near <= far * far <= small
     root_grows(small - far * far, large - near * near)
-    quotients_grow(
-      ((small - far * far).isqrt() + 1) * zone.slant_length,
-      ((large - near * near).isqrt() + 1) * zone.slant_length,
-      zone.length,
-    )
   }
 }
 

@@ -4,11 +4,17 @@
 - **What do the two servers speak?** SPEC.md names no protocol, so README.md defines a small one, on a
   flat grid in metres. Real servers may need a change to src/servers.stet and src/tiles.stet. A server
   that leaves unsurveyed ground out of a coarse tile's bounds would break rule 1 unnoticed.
+- **What if a coarse tile is wrong, and no fetched tile shows it?** It's believed, since only reading
+  every fine tile could tell. Rules 2 and 3 hold only for servers whose skipped tiles agree with the rest.
 - **May fine tiles be fetched for a link that is already known to be blocked?** The extra mast height
   can't be exact without them, so by default they are, but only where the worst obstruction could be.
-  `--rough` is the other reading.
+  `--rough` is the other reading. Even that takes the most doubtful square first, so it may fetch a fine
+  tile there before it finds that coarse tiles elsewhere block the link.
 - **How much of the cigar has to be empty?** By default all of the first Fresnel zone, which is the
   safer reading. Many planners use 60%.
+- **Is the handbook's thin cigar good enough?** That's what is checked. It ends at the antennas, where
+  the exact ellipsoid is larger by up to half a wavelength. That's centimetres at microwave frequencies,
+  but 5 m at 30 MHz.
 - **Which mast is raised?** Both, by the same amount.
 - **Should every obstruction on a link be listed?** Only the worst is, since finding the others would
   take fine tiles that change neither the verdict nor the height.
@@ -20,6 +26,8 @@
 4. A tile already received is never fetched again in that run, however many links cross it.
 5. Fine detail is fetched only where the coarse tiles leave a doubt.
 6. The extra mast height is enough to clear the link, and is no more than it needs.
+7. No answer rests on a tile that the run has shown to be wrong.
+8. The exit code is 0 only if no link lacks data.
 
 ## Other rules
 - Positions and heights are read to the nearest centimetre. The zone is rounded outward.
@@ -31,6 +39,8 @@
 - One mistake in either CSV file refuses the run before anything is fetched. Other columns are ignored.
 - A tile with an impossible height, such as -9999, or any other mistake counts as missing.
 - Where a tile is missing, the bounds of the larger tiles still hold, and may settle the link.
+- A blocked link whose extra height is a range for lack of data exits with 1. A range that's only due to
+  `--rough` doesn't.
 - A coarse tile that a smaller one contradicts counts as missing, for every link in the run.
 - Up to 16 requests are made at once. Each has 10 s, and up to three tries after a timeout, a broken
   connection, 408, 429, 500, 502, 503 or 504. Redirects aren't followed. A tile that failed stays

@@ -28,7 +28,8 @@ is a range, or "at least".
 - `--clearance 60` asks for only 60% of the zone's radius to be empty. The default is 100.
 - `--k-factor 0.67` allows for weather that bends the beam less. The default is 4/3.
 - `--rough` stops once a link is known to be blocked. That saves fine tiles, but the extra height may
-  be a range, and the obstruction may not be the worst.
+  be a range, and the obstruction may not be the worst. It still looks where no coarse tile limits
+  the heights, to give that range a top.
 
 It exits with 0 if every link has its answer, whether clear or blocked, with 1 if any lacks data, with
 2 for bad input, and with 3 if the report couldn't be written.
@@ -51,28 +52,47 @@ tile that was fetched contradicts them.
 
 ## What's proved
 
-These hold for any heights that agree with the tiles as they were read, whichever tiles were skipped
-or missing (src/survey.stet):
+**The findings** (src/survey.stet). These hold for any number of links, with or without `--rough`,
+whichever tiles were missing. "The tiles" are the ones that the run read and didn't discard.
 
-- If a link is called clear, nothing reaches its zone in any square metre. Where no tile limits a
-  height, that covers every height, so a doubtful stretch without data is never clear.
-- If a link is called blocked, something reaches its zone at the place that's named. So reading all
-  the tiles couldn't overturn either verdict.
+- If a link is called clear, nothing that the tiles allow reaches its zone in any square metre. Where
+  no tile limits a height, they allow any, so a doubtful stretch without data is never clear.
+- If a link is called blocked, something reaches its zone at the place that's named.
+- Reading every skipped tile too would give the same verdict: clear, blocked or unknown. Without
+  `--rough`, it would give the same extra height, or the same range. This supposes that the skipped
+  tiles don't contradict the tiles or each other, which nothing but reading them could show.
+- An unknown link names a square metre that could reach its zone, and a fine tile that was asked for
+  and gave it no height.
 - Nothing reaches further into the zone than the extra height, or the top of its range, and the
   obstruction reaches at least as far as its bottom. Without `--rough` or a report of missing data,
-  the two are the same.
+  the two are the same. Raising both masts lifts the zone's floor by just as much (src/zone.stet).
 
-The store of tiles never asks for one that it holds, or for one twice in a batch, and never forgets
-one (src/atlas.stet). Working out the zone's floor can't overflow (src/zone.stet).
+**Contradictions** (src/atlas.stet). A tile is discarded if a smaller one goes beyond its bounds, and
+only then. A run ends with no contradiction left, so the tiles allow some height in every square metre.
+
+**Fetching** (src/main.stet, src/survey.stet). A run never asks for a tile twice, and nothing else
+uses the network. It asks for one only if the larger tiles let something in its square reach above the
+floor that's worked out for that square, and don't already give the height. That last rule isn't
+proved while the run holds a contradiction that it has yet to discard.
+
+**The exit code** (src/main.stet). Once the report is written, it's 1 if any link reports missing
+data, and otherwise 0. With 0, no link is unknown, and without `--rough` every extra height is exact.
+
+**The zone's floor** (src/zone.stet). Working it out can't overflow, each step rounds outward, and a
+square's floor is never above that of a square metre in it.
 
 ## What's only tested
 
-- That the zone has the right shape, against the textbook formulas, and that raising both masts by
-  the extra height clears the link.
-- That a link is unknown only if data is missing, and gets the same answer as reading every tile even
-  when some are lost.
-- That tiles are fetched only where there's doubt, and that contradicted ones are discarded.
-- That the servers see each request once, apart from retries when no tile came.
-- Reading the CSV and the tiles, the wording of the report, and servers that fail or hang.
+The proofs start from a link's zone and the tiles as they were read, and stop at the findings.
+
+- That the zone's sizes and steps add up to the right shape, against the textbook formulas.
+- Reading the CSV and the tiles, including which square metre each height in a fine tile belongs to.
+- That the report says what the findings do, beside the right pair, and whether it blames a building.
+- That asking for a tile makes one request, for that tile, apart from retries when no tile came.
+- That a blocked link's lesser obstructions are skipped, and that `--rough` fetches no fine tile
+  where the coarse ones show the link blocked.
+- That a run finishes, and what it does with servers that fail or hang.
+
+That a batch of requests gives a tile for each is also checked on every call.
 
 A run keeps every tile in memory. 19,900 links among 200 masts took 600 MB, and about 25 s of processor time.

@@ -27,7 +27,7 @@
 5. Fine detail is fetched only where the coarse tiles leave a doubt.
 6. The extra mast height is enough to clear the link, and is no more than it needs.
 7. No answer rests on a tile that the run has shown to be wrong.
-8. The exit code is 0 only if no link lacks data.
+8. The exit code is 0 only if no link is unknown, and without `--rough`, every extra height is exact.
 
 ## Other rules
 - Positions and heights are read to the nearest centimetre. The zone is rounded outward.

@@ -138,6 +138,16 @@ test "a hole in the data leaves its link unknown, and no other" {
   })
 }
 
+test "a tile that marks its holes with -999 clears nothing" {
+  with_servers(() => {
+    body = "\{\"heights\": [{"-999,".repeat(4095)}-999]\}"
+    set_peer_behavior("terrain", Behavior { path: "/v1/64/256/0.json", body })
+    run = check_pairs("A,B,6\n")
+    expect run.stdout.starts_with("A to B (0.58 km, 6 GHz): unknown. No terrain data at ")
+    expect run.exit_code == 1
+  })
+}
+
 test "nothing is clear while a server is broken" {
   with_servers(() => {
     layer = each(Layer.all)

@@ -28,6 +28,15 @@ test "the limits themselves are accepted" {
   expect problem_with(masts, "from,to,ghz\na,b,0.03\nb,a,300\n") == "none"
 }
 
+// The lowest land is the shore of the Dead Sea, at about -440 m, and Everest is 8,849 m high.
+type OnEarth = Int where -450 <= it <= 8850
+type Underground = Int where -40_000 <= it <= -550
+
+test "a mast may stand on any land, and not far below it" (real: OnEarth, mark: Underground) {
+  expect problem_with("{header}A,0,0,{real},30\n", "from,to,ghz\n") == "none"
+  expect problem_with("{header}A,0,0,{mark},30\n", "from,to,ghz\n").starts_with("ground: ")
+}
+
 test "a mistake in a mast is reported with its line" {
   (row, problem) = each(
     ("Hill,1,1,1,1", "there's already a mast named Hill"),

@@ -51,6 +51,21 @@ test "a fine tile of the wrong size, or with a no-data mark for a height, is mis
   expect parse_fine([each("-9999", "-32768", "32767")], 4096) is :missing(:malformed(_))
 }
 
+// The lowest land is the shore of the Dead Sea, at about -440 m, and Everest is 8,849 m high.
+type OnEarth = Int where -45_000 <= it <= 885_000
+type Underground = Int where -4_000_000 <= it <= -55_000
+
+fn terrain_tiles_with(height: Int) -> [Tile; 2] {
+  metres = "{F64(height) / 100.0}"
+  [parse_coarse(:terrain, "\{\"low\": {metres}, \"high\": 8850\}"), parse_fine([metres], 4096)]
+}
+
+test "any height that land has is read, and none far below it" (real: OnEarth, mark: Underground) {
+  corner = fine_square.corner()
+  for tile in terrain_tiles_with(real) { expect tile.range_at(corner)?.low == i32(real) }
+  for tile in terrain_tiles_with(mark) { expect tile.range_at(corner) is none }
+}
+
 test "no body makes the reader panic" (layer: Layer, body: [u8]) {
   _ = parse(TileId { layer, square: each(fine_square, coarse_square) }, body)
 }

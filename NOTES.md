@@ -35,9 +35,9 @@
 - A mast's `ground` is taken from its file, and isn't checked against the terrain server.
 - An obstruction is called a building if the ground under it is below the zone, and otherwise terrain.
 - A link is 1 m to 500 km long, at 0.03 to 300 GHz. Positions are within 60,000 km of the origin,
-  ground is from -1,000 to 9,000 m, and a mast or a building is up to 2,000 m high.
+  ground is from -500 to 9,000 m, and a mast or a building is up to 2,000 m high.
 - One mistake in either CSV file refuses the run before anything is fetched. Other columns are ignored.
-- A tile with an impossible height, such as -9999, or any other mistake counts as missing.
+- A tile with an impossible height, such as -999, or any other mistake counts as missing.
 - Where a tile is missing, the bounds of the larger tiles still hold, and may settle the link.
 - A blocked link whose extra height is a range for lack of data exits with 1. A range that's only due to
   `--rough` doesn't.

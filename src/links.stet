@@ -12,7 +12,7 @@ type Name = Text where not it.is_blank(), "can't be blank"
 type Position = F64
   where it.abs() <= F64(zone.max_coordinate_metres), "must be within 60,000 km of 0"
 
-type Ground = F64 where -1000.0 <= it <= 9000.0, "must be from -1000 to 9000"
+type Ground = F64 where -500.0 <= it <= 9000.0, "must be from -500 to 9000"
 type Height = F64 where 0.0 <= it <= 2000.0, "must be from 0 to 2000"
 
 data MastRow is csv.Csv {

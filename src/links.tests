@@ -24,7 +24,7 @@ test "columns may be in any order, among others" {
 }
 
 test "the limits themselves are accepted" {
-  masts = header + "a,60000000,-60000000,9000,2000\nb,59500000,-60000000,-1000,0\n"
+  masts = header + "a,60000000,-60000000,9000,2000\nb,59500000,-60000000,-500,0\n"
   expect problem_with(masts, "from,to,ghz\na,b,0.03\nb,a,300\n") == "none"
 }
 
@@ -42,7 +42,7 @@ test "a mistake in a mast is reported with its line" {
     ("Hill,1,1,1,1", "there's already a mast named Hill"),
     (" ,1,1,1,1", "name: can't be blank"),
     ("Far,1e9,1,1,1", "east: must be within 60,000 km of 0"),
-    ("Deep,1,1,-9999,1", "ground: must be from -1000 to 9000"),
+    ("Deep,1,1,-9999,1", "ground: must be from -500 to 9000"),
     ("Low,1,1,1,-1", "height: must be from 0 to 2000"),
     ("Odd,NaN,1,1,1", "east: must be within 60,000 km of 0"),
     ("Short,1,1", "a row has a different number of cells than the header"),

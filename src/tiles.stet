@@ -5,10 +5,10 @@ import json { Json }
 import ./grid { Cell, Square }
 
 // Terrain is measured from sea level, and a building from the ground. A height outside these limits
-// isn't real. It's most often a mark for "no data", such as -9999, and would pass for a deep
-// valley.
+// isn't real. It's most often a mark for "no data", such as -999 or -9999, and would pass for a
+// deep valley. The lowest land is at about -440 m.
 pub table Layer | lowest: i32 | highest: i32 {
-  terrain       | -100_000    | 900_000
+  terrain       | -50_000     | 900_000
   buildings     | 0           | 200_000
 }
 

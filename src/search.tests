@@ -1,7 +1,7 @@
 import ./cases { Case, random_case, read_everything }
 import ./landscape { Block, Landscape, antenna }
 import ./tiles { Tile }
-import ./zone { Criteria }
+import ./zone { Antenna, Criteria }
 
 // Returns the finding, and the tiles that it took.
 fn run(take search: Search, serve: fn(TileId) -> Tile) -> (Finding, List<TileId>) {
@@ -55,6 +55,28 @@ test "a roof may touch the zone, but not enter it" {
 test "a tower beside the line of sight blocks it only if it's within the zone" {
   expect survey_of([house(1100, 104, 9000)]).0.verdict() == :blocked
   expect survey_of([house(1100, 106, 9000)]).0.verdict() == :clear
+}
+
+fn verdict_among(blocks: [Block], start: Antenna, end: Antenna, frequency: F64) -> Verdict {
+  land = Landscape { blocks: copy blocks }
+  run(Search(Zone(start, end, frequency, Criteria {})), id => land.tile(id)).0.verdict()
+}
+
+test "a steep link from the street to a tower is clear over open ground" {
+  (distance, frequency) = each((5, 5.8), (10, 2.4), (20, 2.4), (50, 0.45))
+  expect verdict_among([], antenna(0, 0, 3), antenna(distance, 0, 153), frequency) == :clear
+}
+
+test "the zone reaches past the antennas, and what stands in it there blocks the link" {
+  // This zone's radius is 1.77 m at half its height, where the wall is 1.1 m from the beam.
+  low = Antenna { east: 90, north: 50, altitude: 30_000 }
+  high = Antenna { east: 290, north: 50, altitude: 40_000 }
+  expect verdict_among([house(3, 0, 35_500)], low, high, 2.4) == :blocked
+
+  // At 30 MHz, the zone goes on for 2.5 m behind an antenna.
+  (west, east) = (antenna(0, 0, 150), antenna(1000, 0, 150))
+  expect verdict_among([house(-3, 0, 30_000)], west, east, 0.03) == :blocked
+  expect verdict_among([house(-4, 0, 30_000)], west, east, 0.03) == :clear
 }
 
 test "a building stands on the terrain" {

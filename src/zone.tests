@@ -1,3 +1,4 @@
+import math { pi }
 import random
 import ./landscape { antenna }
 
@@ -127,4 +128,107 @@ test "the floor is never above the handbook's, for any link and criteria" (seed:
 test "a cell that only meets an end of the zone counts" {
   zone = ten_kilometres(Criteria {})
   expect zone.floor_at(Cell { east: each(-1, 10_000), north: 0 }) == 10_000 - 1
+}
+
+// ## Against the zone's definition, for any link and criteria
+
+// In metres.
+data Point { east: F64, north: F64, up: F64 }
+
+fn Point.of(at: Antenna) -> Point {
+  Point { east: F64(at.east) / 100.0, north: F64(at.north) / 100.0, up: F64(at.altitude) / 100.0 }
+}
+
+fn Point.distance(self, other: Point) -> F64 {
+  (@east - other.east).hypot(@north - other.north).hypot(@up - other.up)
+}
+
+// The zone has the points whose detour, from one antenna to the other, is at most half a
+// wavelength. That's an ellipsoid, and a lower clearance narrows it around the same antennas.
+data Ellipsoid { from: Point, to: Point, major: F64, minor: F64, k_factor: F64 }
+
+// Half the links are under 700 m long, and many of those are steeper than 45 degrees.
+fn random_link(edit rng: random.Rng) -> (Zone, Ellipsoid) {
+  (length, bearing) = (1.1 * 450_000.0.pow(rng.float()), rng.float() * 6.3)
+  start = Antenna { east: rng.below(100), north: rng.below(100), altitude: 500_000 }
+  end = Antenna {
+    east: start.east + whole((length * bearing.sin() * 100.0).round()),
+    north: start.north + whole((length * bearing.cos() * 100.0).round()),
+    altitude: 500_000 + whole(500_000.0.pow(rng.float()).round()) * (rng.below(3) - 1),
+  }
+
+  frequency = 0.03 * 9_999.0.pow(rng.float())
+  criteria = Criteria { clearance: 1 + rng.below(100), k_factor: 0.1 * 999.0.pow(rng.float()) }
+
+  (from, to) = (Point.of(start), Point.of(end))
+  direct = from.distance(to)
+  longest = direct + 0.299792458 / frequency / 2.0
+  minor = (longest * longest - direct * direct).sqrt() / 2.0 * F64(criteria.clearance) / 100.0
+  (
+    Zone(start, end, frequency, criteria),
+    Ellipsoid { from, to, major: minor.hypot(direct / 2.0), minor, k_factor: criteria.k_factor },
+  )
+}
+
+// Returns a point on the surface, often near a tip, lowered by the earth's bulge.
+fn Ellipsoid.random_point(self, edit rng: random.Rng) -> Point {
+  near_tip = rng.float().pow(8.0)
+  polar = pi * [near_tip, 1.0 - near_tip, rng.float()][rng.below(3)]
+  @point(polar, if rng.below(3) == 0 { 0.0 } else { rng.float() * 2.0 * pi })
+}
+
+// `polar` goes from the first tip to the second, and `roll` around the beam, from straight below
+// it.
+fn Ellipsoid.point(self, polar: F64, roll: F64) -> Point {
+  (x, y, z) = (@to.east - @from.east, @to.north - @from.north, @to.up - @from.up)
+  (flat, direct) = (x.hypot(y), @from.distance(@to))
+  along = direct / 2.0 - @major * polar.cos()
+  (aside, down) = (@minor * polar.sin() * roll.sin(), @minor * polar.sin() * roll.cos())
+  ahead = (along * flat + down * z) / direct
+  Point {
+    east: @from.east + (ahead * x + aside * y) / flat,
+    north: @from.north + (ahead * y - aside * x) / flat,
+    up: @from.up + (along * z - down * flat) / direct - @bulge(ahead),
+  }
+}
+
+fn Ellipsoid.flat_length(self) -> F64 { (@to.east - @from.east).hypot(@to.north - @from.north) }
+
+fn Ellipsoid.bulge(self, ahead: F64) -> F64 {
+  ahead * (@flat_length() - ahead) / (2.0 * 6_371_000.0 * @k_factor)
+}
+
+// Returns whether the point is inside, once it's moved by `slack` both along and toward the beam.
+fn Ellipsoid.is_near(self, point: Point, slack: F64) -> Bool {
+  (x, y) = (@to.east - @from.east, @to.north - @from.north)
+  ahead = ((point.east - @from.east) * x + (point.north - @from.north) * y) / @flat_length()
+  lifted = Point { ..point, up: point.up + @bulge(ahead) }
+  (first, second, direct) = (lifted.distance(@from), lifted.distance(@to), @from.distance(@to))
+  along = (first - second) * (first + second) / (2.0 * direct)
+  aside = max(first * first - (along + direct / 2.0).powi(2), 0.0).sqrt()
+  (max(along.abs() - slack, 0.0) / @major).hypot(max(aside - slack, 0.0) / @minor) <= 1.0
+}
+
+test "the floor is never above the zone, for any link and criteria" (seed: u64) {
+  var rng = random.new(seed)
+  (zone, shape) = random_link(edit rng)
+  for _ in 0..200 {
+    point = shape.random_point(edit rng)
+    floor = zone.floor_at(Cell { east: metre(point.east), north: metre(point.north) })
+      else panic("the zone is over this cell")
+    expect F64(floor) / 100.0 <= point.up + 0.000_001
+  }
+}
+
+test "what reaches a cell's floor is within two metres of the zone" (seed: u64) {
+  var rng = random.new(seed)
+  (zone, shape) = random_link(edit rng)
+  for _ in 0..200 {
+    point = shape.random_point(edit rng)
+    east = metre(point.east) + rng.below(9) - 4
+    north = metre(point.north) + rng.below(9) - 4
+    floor = zone.floor_at(Cell { east, north }) else continue
+    top = Point { east: F64(east) + 0.5, north: F64(north) + 0.5, up: F64(floor) / 100.0 }
+    expect shape.is_near(top, 2.0)
+  }
 }

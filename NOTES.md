@@ -12,9 +12,6 @@
   tile there before it finds that coarse tiles elsewhere block the link.
 - **How much of the cigar has to be empty?** By default all of the first Fresnel zone, which is the
   safer reading. Many planners use 60%.
-- **Is the handbook's thin cigar good enough?** That's what is checked. It ends at the antennas, where
-  the exact ellipsoid is larger by up to half a wavelength. That's centimetres at microwave frequencies,
-  but 5 m at 30 MHz.
 - **Which mast is raised?** Both, by the same amount.
 - **Should every obstruction on a link be listed?** Only the worst is, since finding the others would
   take fine tiles that change neither the verdict nor the height.
@@ -31,7 +28,10 @@
 
 ## Other rules
 - Positions and heights are read to the nearest centimetre. The zone is rounded outward.
-- A square metre counts if any part of it is under the zone. Touching the zone's floor is clear.
+- The zone is the whole ellipsoid, which goes a quarter of a wavelength past each antenna. A lower
+  `--clearance` narrows it around the same antennas.
+- A square metre counts if any part of it is under the zone, and on a diagonal link may count from half
+  a metre away. Touching the zone's floor is clear.
 - A mast's `ground` is taken from its file, and isn't checked against the terrain server.
 - An obstruction is called a building if the ground under it is below the zone, and otherwise terrain.
 - A link is 1 m to 500 km long, at 0.03 to 300 GHz. Positions are within 60,000 km of the origin,

@@ -4,6 +4,7 @@
 // and the cells in it can't disagree through rounding, as they could with floats.
 part proofs/zone
 
+import arrays
 import ./grid { Cell, Square }
 
 pub const max_coordinate_metres = 60_000_000
@@ -35,22 +36,33 @@ const light_speed = 299_792_458.0  // metres a second
 const earth_diameter = 1_274_200_000.0
 
 // These ranges follow from the limits above, and show that the arithmetic can't overflow.
-type Length = Int where 1 <= it <= max_length_metres * 100
-type Step = Int where -max_length_metres * 100 <= it <= max_length_metres * 100
-type SlantLength = Int where 1 <= it <= 51_000_000
-type Girth = Int where 1 <= it <= 130_000_000_000
+const max_length = 51_000_000
+type Length = Int where 1 <= it <= max_length
+type Step = Int where -max_length <= it <= max_length
+type Girth = Int where 1 <= it <= 1_000_000_000
 type Diameter = Int where it >= 1
 
+// The zone is an ellipsoid whose foci are the antennas. On the map it's an ellipse, whose tips are
+// a little beyond them. The line between those tips is its axis, and halves every vertical cut.
 pub type Zone {
   start: Antenna,
-  // From the first antenna to the second.
+  // From the first antenna to the second, on the map.
   eastward: Step,
   northward: Step,
+  pub readonly length: Length,
+  // How far the first tip is ahead of the first antenna, and above it.
+  tip_along: Step,
+  tip_height: Step,
+  // From the first tip to the second, on the map and upward.
+  extent: Length,
   rise: Step,
-  pub readonly length: Length,  // on the map
-  slant_length: SlantLength,
+  // A vertical cut is deeper than it's wide, by this over the `extent`.
+  slant_length: Length,
   // The zone's radius squared is this times the `bow`, over 10,000.
   girth: Girth,
+  radius: Length,  // at the middle
+  // How far the zone's lowest point is above the first antenna, leaving the earth's bulge aside.
+  bottom: Step,
   // The earth's diameter, as radio waves see it.
   diameter: Diameter,
 }
@@ -60,22 +72,43 @@ pub type BadLength = too_short | too_long
 pub fn Zone.new(start: Antenna, end: Antenna, frequency: Gigahertz, criteria: Criteria) -> Zone {
   eastward = end.east - start.east
   northward = end.north - start.north
-  rise = end.altitude - start.altitude
-  length = F64(eastward).hypot(F64(northward))
-  if length < F64(min_length_metres * 100) { fail BadLength.too_short }
-  if length > F64(max_length_metres * 100) { fail BadLength.too_long }
+  climb = F64(end.altitude - start.altitude)
+  distance = F64(eastward).hypot(F64(northward))
+  if distance < F64(min_length_metres * 100) { fail BadLength.too_short }
+  if distance > F64(max_length_metres * 100) { fail BadLength.too_long }
 
-  slant_length = length.hypot(F64(rise))
-  wavelength_microns = light_speed / frequency / 1000.0
+  // The ellipsoid's radius at its middle, half its length, and half its length on the map.
+  direct = distance.hypot(climb)
+  wavelength = light_speed / frequency / 1e7
   share = F64(criteria.clearance) / 100.0
+  radius = share * (wavelength * (direct + wavelength / 4.0)).sqrt() / 2.0
+  major = radius.hypot(direct / 2.0)
+  reach = radius.hypot(distance / 2.0)
+
+  // `project` divides by a whole length, which shrinks every distance on the map by this much.
+  length = distance.ceil()
+  shrink = distance / length
+  near = ((distance / 2.0 - reach) * shrink).floor()
+  far = ((distance / 2.0 + reach) * shrink).ceil()
+
+  slope = climb * distance / (4.0 * reach * reach)
+  [near_height, far_height] = arrays.map([near, far], along => {
+    whole((climb / 2.0 + slope * (along / shrink - distance / 2.0)).floor())
+  })
+
   Zone {
     start,
     eastward,
     northward,
-    rise,
-    length: whole(length.round()),
-    slant_length: whole(slant_length.round()),
-    girth: whole((wavelength_microns * share * share * slant_length / length).ceil()),
+    length: whole(length),
+    tip_along: whole(near),
+    tip_height: near_height,
+    extent: whole(far - near),
+    rise: far_height - near_height,
+    slant_length: whole(((far - near) * (major / reach)).ceil()),
+    girth: whole((40_000.0 * radius * radius / (far - near)).ceil()),
+    radius: whole(radius.ceil()),
+    bottom: whole((climb / 2.0 - radius.hypot(climb / 2.0)).floor()),
     diameter: whole((earth_diameter * criteria.k_factor).floor()),
   }
 }
@@ -89,7 +122,8 @@ pub type Floor = Int where -(1 << 61) <= it <= 1 << 61
 pub fn Zone.floor_at(self, cell: Cell) -> Floor? {
   claim never panics
 
-  @floor_over(cell.as_square())
+  Place { stretch, offset } = try @place(cell.as_square())
+  @floor_along(stretch, @lowest_part(stretch, offset), offset)
 }
 
 // Returns an altitude that the zone stays above everywhere in this square, or none if it's sure to
@@ -97,12 +131,45 @@ pub fn Zone.floor_at(self, cell: Cell) -> Floor? {
 pub fn Zone.floor_over(self, square: Square) -> Floor? {
   claim never panics
 
+  Place { stretch, offset } = try @place(square)
+  @floor_along(stretch, stretch, offset)
+}
+
+// A square is within this stretch of the axis, from the first tip, and `offset` or more to one
+// side.
+data Place { stretch: Span, offset: Int }
+
+// Returns none if the square is beyond a tip, or further to one side than the zone ever gets.
+fn Zone.place(self, square: Square) -> Place? {
+  claim never panics
+  claim if result is some(place) {
+    0 <= place.stretch.low and place.stretch.high <= @extent and place.offset >= 0
+  }
+
   along = @project(square, @eastward, @northward)
   across = @project(square, @northward, -@eastward)
-  if along.high < 0 or along.low > @length { return none }
+  (low, high) = (along.low - @tip_along, along.high - @tip_along)
+  offset = max(0, max(across.low, -across.high))
+  if high < 0 or low > @extent or offset > @radius { return none }
 
-  stretch = Span { low: max(along.low, 0), high: min(along.high, @length) }
-  @floor_along(stretch, max(0, max(across.low, -across.high)))
+  Place { stretch: Span { low: max(low, 0), high: min(high, @extent) }, offset }
+}
+
+// Returns the centimetre of a stretch where the zone hangs lowest, `offset` to one side of its
+// axis. A vertical cut along the zone is a tilted ellipse, which rises both ways from its lowest
+// point.
+fn Zone.lowest_part(self, stretch: Span, offset: Int) -> Span {
+  claim never panics
+  claim stretch.holds(result)
+
+  (half, climb) = (F64(@extent) / 2.0, F64(@rise) / 2.0)
+  radius_squared = F64(@girth) * half / 20_000.0
+  width_share = max(1.0 - F64(offset) * F64(offset) / radius_squared, 0.0).sqrt()
+  depth = radius_squared.sqrt() * F64(@slant_length) / F64(@extent)
+  lowest = half * (1.0 - width_share * climb / (climb * climb + depth * depth).sqrt())
+
+  low = lowest.floor().to_int_clamped(stretch.low, stretch.high)
+  Span { low, high: lowest.ceil().to_int_clamped(low, stretch.high) }
 }
 
 // Returns how far along the link a cell under the zone begins.
@@ -141,19 +208,23 @@ fn products(first: Displacement, last: Displacement, factor: Step) -> Span {
   Span { low: min(first * factor, last * factor), high: max(first * factor, last * factor) }
 }
 
-// The same as `floor_over`, for a stretch of the link, at `offset` or more to one side of it.
-fn Zone.floor_along(self, stretch: Span, offset: Int) -> Floor? {
-  require 0 <= stretch.low and stretch.high <= @length and offset >= 0
+// Returns a floor for a stretch, at `offset` or more to one side. Leaving the earth's bulge aside,
+// the zone has to be lowest somewhere in `part` of it.
+fn Zone.floor_along(self, stretch: Span, part: Span, offset: Int) -> Floor? {
+  require 0 <= stretch.low and stretch.high <= @extent and offset >= 0
+  require stretch.low <= part.low and part.high <= stretch.high
   claim never panics
 
-  bow = widest_bow(stretch, @length)
-  depth = try @depth(bow, offset)
-  @lowest_sight_line(stretch) - @bulge(bow) - depth
+  depth = try @depth(widest_bow(part, @extent), offset)
+
+  // On a nearly vertical link, a centimetre's rounding on the map can be a metre in height.
+  underside = max(@tip_height + @lowest_axis(part) - depth, @bottom)
+  @start.altitude + underside - @bulge(widest_bow(stretch, @extent))
 }
 
-// At distances d1 and d2 from the ends of a link, its bow is d1 * d2 / (d1 + d2). Both the earth's
+// At distances d1 and d2 from the zone's tips, its bow is d1 * d2 / (d1 + d2). Both the earth's
 // bulge and the square of the zone's radius are in proportion to it. It's greatest at the middle.
-type Bow = Int where 0 <= it <= max_length_metres * 100
+type Bow = Int where 0 <= it <= max_length
 
 fn widest_bow(stretch: Span, length: Length) -> Bow {
   require 0 <= stretch.low and stretch.high <= length
@@ -168,40 +239,39 @@ fn widest_bow(stretch: Span, length: Length) -> Bow {
 fn Zone.bulge(self, bow: Bow) -> Int {
   claim never panics
   claim 0 <= result <= 1 << 58
-  claim result * @diameter >= bow * @length
+  claim result * @diameter >= bow * @extent
 
-  (bow * @length).ceil_div(@diameter)
+  (bow * @extent).ceil_div(@diameter)
 }
 
-// Returns how far the zone hangs below the line of sight, `offset` to one side of that line, or
-// none if it isn't that wide. A vertical cut through a sloping zone is deeper than its radius.
+// Returns how far the zone hangs below its axis, `offset` to one side of it, or none if it isn't
+// that wide.
 fn Zone.depth(self, bow: Bow, offset: Int) -> Int? {
   require offset >= 0
   claim never panics
   claim if result is some(depth) { 0 <= depth <= 1 << 58 }
   claim if result is none { offset * offset * 10_000 > bow * @girth }
   claim if result is some(depth) {
-    across = depth * @length / @slant_length
+    across = depth * @extent / @slant_length
     (across * across + offset * offset) * 10_000 >= bow * @girth
   }
 
   radius_squared = (bow * @girth).ceil_div(10_000)
   if offset > radius_squared.isqrt() { return none }
   below = (radius_squared - offset * offset).isqrt() + 1
-  spec across = (below * @slant_length).ceil_div(@length) * @length / @slant_length
+  spec across = (below * @slant_length).ceil_div(@extent) * @extent / @slant_length
   prove across * across >= below * below
-  (below * @slant_length).ceil_div(@length)
+  (below * @slant_length).ceil_div(@extent)
 }
 
-fn Zone.lowest_sight_line(self, stretch: Span) -> Int {
-  require 0 <= stretch.low and stretch.high <= @length
+// This is measured from the first tip.
+fn Zone.lowest_axis(self, stretch: Span) -> Int {
+  require 0 <= stretch.low and stretch.high <= @extent
   claim never panics
-  claim -(1 << 60) + @start.altitude <= result <= (1 << 60) + @start.altitude
-  claim every along in [stretch.low, stretch.high] {
-    (result - @start.altitude) * @length <= along * @rise
-  }
+  claim -(1 << 60) <= result <= 1 << 60
+  claim every along in [stretch.low, stretch.high] { result * @extent <= along * @rise }
 
-  @start.altitude + products(stretch.low, stretch.high, @rise).low.floor_div(@length)
+  products(stretch.low, stretch.high, @rise).low.floor_div(@extent)
 }
 
 pub spec fn Antenna.is_above(self, lower: Antenna, extra: Int) -> Bool {
@@ -237,17 +307,7 @@ pub proof fn floor_bounds_its_cells(zone: Zone, square: Square, cell: Cell) {
 
   projection_grows(zone, square, cell, zone.eastward, zone.northward)
   projection_grows(zone, square, cell, zone.northward, -zone.eastward)
-  along = zone.project(square, zone.eastward, zone.northward)
-  across = zone.project(square, zone.northward, -zone.eastward)
-  cell_along = zone.project(cell.as_square(), zone.eastward, zone.northward)
-  cell_across = zone.project(cell.as_square(), zone.northward, -zone.eastward)
-  if cell_along.high >= 0 and cell_along.low <= zone.length {
-    floor_falls(
-      zone,
-      Span { low: max(along.low, 0), high: min(along.high, zone.length) },
-      max(0, max(across.low, -across.high)),
-      Span { low: max(cell_along.low, 0), high: min(cell_along.high, zone.length) },
-      max(0, max(cell_across.low, -cell_across.high)),
-    )
+  if zone.place(square) is some(outer) and zone.place(cell.as_square()) is some(inner) {
+    floor_falls(zone, outer, inner, zone.lowest_part(inner.stretch, inner.offset))
   }
 }

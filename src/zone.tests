@@ -17,7 +17,7 @@ test "the middle of a link matches the handbook" {
   expect ten_kilometres(Criteria { k_factor: 0.5 }).floor_at(middle) == 10_000 - 1118 - 393
 }
 
-test "the zone is as wide as it is deep, and ends at the antennas" {
+test "the zone is as wide as it is deep, and ends by the antennas" {
   zone = ten_kilometres(Criteria {})
   expect zone.floor_at(Cell { east: 5000, north: 11 }) == 10_000 - 198 - 148
   expect zone.floor_at(Cell { east: 5000, north: -12 }) == 10_000 - 198 - 148
@@ -43,8 +43,8 @@ test "nothing overflows at the limits" {
   expect zone.floor_at(Cell { east: -corner, north: -corner }) is none
 }
 
-// This builds the zone another way, as circles around the line of sight in three dimensions. The
-// program takes the zone to be thin, which is good to a few centimetres at these sizes.
+// This builds the zone another way, as circles around the line of sight in three dimensions. It
+// takes the zone to be thin, which is good to a few centimetres at these sizes.
 test "the floor is under every point of the cigar, and close under its keel" (seed: u64) {
   var rng = random.new(seed)
   start = antenna(rng.below(2000) - 1000, rng.below(2000) - 1000, rng.below(200))
@@ -87,16 +87,15 @@ test "a square's floor is no higher than its cells'" (x: Offset, y: Offset, perc
   }
 }
 
-// This reaches what the test of the cigar doesn't: the ends, short and steep links, low frequencies
-// and the planner's criteria. The link's length is rounded, so a point keeps 2 cm inside its cell.
-test "the floor is never above the handbook's, for any link and criteria" (seed: u64) {
+// The handbook's formula is for a level link, and is a little thinner than the zone.
+test "the floor is never above the handbook's, for any level link and criteria" (seed: u64) {
   var rng = random.new(seed)
   (length, bearing) = (20.0 * 24_000.0.pow(rng.float()), rng.float() * 6.3)
   start = Antenna { east: rng.below(100), north: rng.below(100), altitude: 500_000 }
   end = Antenna {
     east: whole((length * bearing.sin() * 100.0).round()),
     north: whole((length * bearing.cos() * 100.0).round()),
-    altitude: 500_000 + whole((min(length, 5000.0) * (rng.float() * 200.0 - 100.0)).round()),
+    altitude: 500_000,
   }
 
   frequency = 0.03 * 9_999.0.pow(rng.float())
@@ -104,30 +103,27 @@ test "the floor is never above the handbook's, for any link and criteria" (seed:
   zone = Zone(start, end, frequency, criteria)
 
   (x, y) = (F64(end.east - start.east) / 100.0, F64(end.north - start.north) / 100.0)
-  z = F64(end.altitude - start.altitude) / 100.0
   flat = x.hypot(y)
-  slant = flat.hypot(z)
   for _ in 0..200 {
     near_end = rng.float() * 3.0 / flat
     t = [near_end, 1.0 - near_end, rng.float()][rng.below(3)]
     radius =
-      (0.299792458 / frequency * slant * t * (1.0 - t)).sqrt() * F64(criteria.clearance) / 100.0
+      (0.299792458 / frequency * flat * t * (1.0 - t)).sqrt() * F64(criteria.clearance) / 100.0
     aside = radius * (rng.float() * 2.0 - 1.0)
     east = F64(start.east) / 100.0 + t * x + aside * y / flat
     north = F64(start.north) / 100.0 + t * y - aside * x / flat
-    if [east, north].any(at => (at - at.floor() - 0.5).abs() > 0.48) { continue }
-
     bulge = t * (1.0 - t) * flat * flat / (2.0 * 6_371_000.0 * criteria.k_factor)
-    below = (radius * radius - aside * aside).sqrt() * slant / flat
+    below = (radius * radius - aside * aside).sqrt()
     floor = zone.floor_at(Cell { east: metre(east), north: metre(north) })
       else panic("the zone is over this cell")
-    expect F64(floor) / 100.0 <= 5000.0 + t * z - bulge - below
+    expect F64(floor) / 100.0 <= 5000.0 - bulge - below
   }
 }
 
+// At an antenna the zone's radius is half a wavelength, 2.5 cm here, and the rest is rounding.
 test "a cell that only meets an end of the zone counts" {
   zone = ten_kilometres(Criteria {})
-  expect zone.floor_at(Cell { east: each(-1, 10_000), north: 0 }) == 10_000 - 1
+  expect zone.floor_at(Cell { east: each(-1, 10_000), north: 0 }) == 10_000 - 5
 }
 
 // ## Against the zone's definition, for any link and criteria
@@ -198,6 +194,12 @@ fn Ellipsoid.bulge(self, ahead: F64) -> F64 {
   ahead * (@flat_length() - ahead) / (2.0 * 6_371_000.0 * @k_factor)
 }
 
+// The altitude of its lowest point, lowered by a little over the greatest bulge.
+fn Ellipsoid.lowest(self) -> F64 {
+  drop = (@major * (@to.up - @from.up)).hypot(@minor * @flat_length()) / @from.distance(@to)
+  (@from.up + @to.up) / 2.0 - drop - 1.001 * @bulge(@flat_length() / 2.0)
+}
+
 // Returns whether the point is inside, once it's moved by `slack` both along and toward the beam.
 fn Ellipsoid.is_near(self, point: Point, slack: F64) -> Bool {
   (x, y) = (@to.east - @from.east, @to.north - @from.north)
@@ -220,7 +222,8 @@ test "the floor is never above the zone, for any link and criteria" (seed: u64) 
   }
 }
 
-test "what reaches a cell's floor is within two metres of the zone" (seed: u64) {
+// A cell is taken as a box that's square to the link, whose corners are up to 1 m from its centre.
+test "what reaches a cell's floor is near the zone, and not below all of it" (seed: u64) {
   var rng = random.new(seed)
   (zone, shape) = random_link(edit rng)
   for _ in 0..200 {
@@ -229,6 +232,6 @@ test "what reaches a cell's floor is within two metres of the zone" (seed: u64) 
     north = metre(point.north) + rng.below(9) - 4
     floor = zone.floor_at(Cell { east, north }) else continue
     top = Point { east: F64(east) + 0.5, north: F64(north) + 0.5, up: F64(floor) / 100.0 }
-    expect shape.is_near(top, 2.0)
+    expect shape.is_near(top, 2.0) and top.up >= shape.lowest() - 0.05
   }
 }

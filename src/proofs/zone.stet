@@ -59,21 +59,23 @@ proof fn depth_grows(zone: Zone, wide: Bow, near: Int, narrow: Bow, far: Int) {
   }
 }
 
-proof fn floor_falls(zone: Zone, outer: Span, near: Int, inner: Span, far: Int) {
-  require outer.holds(inner), 0 <= outer.low, outer.high <= zone.length
-  require 0 <= near <= far <= Int.max_value()
-  claim if zone.floor_along(inner, far) is some(floor) {
-    zone.floor_along(outer, near) is some(lower) and lower <= floor
+proof fn floor_falls(zone: Zone, outer: Place, inner: Place, part: Span) {
+  require outer.stretch.holds(inner.stretch), inner.stretch.holds(part)
+  require 0 <= outer.stretch.low, outer.stretch.high <= zone.extent
+  require 0 <= outer.offset <= inner.offset
+  claim if zone.floor_along(inner.stretch, part, inner.offset) is some(floor) {
+    zone.floor_along(outer.stretch, outer.stretch, outer.offset) is some(lower) and lower <= floor
   }
 
-  wide = widest_bow(outer, zone.length)
-  narrow = widest_bow(inner, zone.length)
-  bow_grows(outer, inner, zone.length)
-  depth_grows(zone, wide, near, narrow, far)
-  quotients_grow(narrow * zone.length, wide * zone.length, zone.diameter)
+  wide = widest_bow(outer.stretch, zone.extent)
+  narrow = widest_bow(inner.stretch, zone.extent)
+  bow_grows(outer.stretch, inner.stretch, zone.extent)
+  bow_grows(outer.stretch, part, zone.extent)
+  depth_grows(zone, wide, outer.offset, widest_bow(part, zone.extent), inner.offset)
+  quotients_grow(narrow * zone.extent, wide * zone.extent, zone.diameter)
   quotients_grow(
-    products(outer.low, outer.high, zone.rise).low,
-    products(inner.low, inner.high, zone.rise).low,
-    zone.length,
+    products(outer.stretch.low, outer.stretch.high, zone.rise).low,
+    products(part.low, part.high, zone.rise).low,
+    zone.extent,
   )
 }

@@ -133,6 +133,25 @@ test "a rough search fetches no fine tile on a mountain that coarse tiles show" 
   expect finding.gap is none and fine_corners(fetched).is_empty()
 }
 
+// Ten hills lie along the link, and nobody has surveyed the buildings.
+fn survey_of_hills(precision: Precision, heights: [Int]) -> (Finding, List<TileId>) {
+  land = Landscape {
+    blocks: List.filled_by(10, at => {
+      Block { ..house(200 + at * 192, 100, heights[at]), layer: :terrain }
+    }),
+  }
+
+  run(Search(two_kilometres(), precision), id => {
+    if id.layer == :buildings { :missing(:not_on_server) } else { land.tile(id) }
+  })
+}
+
+test "a rough search stops once the link is blocked and its range can have no top" {
+  (finding, fetched) = survey_of_hills(:rough, [4000, 0, 0, 0, 0, 0, 0, 0, 0, 9000])
+  expect finding.verdict() == :blocked and finding.enough is none
+  expect fine_corners(fetched).size <= 4 * patches_at_once
+}
+
 // ## Against reading every tile
 
 test "skipping tiles gives the same answer as reading them all, even if some are lost" (seed: u64) {

@@ -166,6 +166,13 @@ pub fn Search.new(zone: Zone, precision: Precision = :exact) -> Search {
 pub fn Search.advance(edit self, atlas: Atlas) -> List<TileId> {
   claim every id in result { id.is_valid() }
   claim every id in result { @has_reason_for(id) }
+
+  // Once a rough search knows that the link is blocked, it asks for more only to give its range a
+  // top: while it has none, and no hole has shown that there can be none.
+  claim if @precision is :rough and @worst is not none and not result.is_empty() {
+    @gap_depth != unlimited and any patch in @open { patch.greatest_depth == unlimited }
+  }
+
   claim every spot: Spot {
     if atlas.allows(spot) and (old self).accounts_for(spot) { @accounts_for(spot) }
   }

@@ -29,7 +29,7 @@ is a range, or "at least".
 - `--k-factor 0.67` allows for weather that bends the beam less. The default is 4/3.
 - `--rough` stops once a link is known to be blocked. That saves fine tiles, but the extra height may
   be a range, and the obstruction may not be the worst. It still looks where no coarse tile limits
-  the heights, to give that range a top.
+  the heights, to give that range a top, until a hole in the data shows that it can't have one.
 
 It exits with 0 if every link has its answer, whether clear or blocked, with 1 if any lacks data, with
 2 for bad input, and with 3 if the report couldn't be written.

@@ -143,7 +143,7 @@ pub type Search {
   claim every patch in @open { is_tile_or_larger(patch.square) }
   claim if @worst is some(worst) { 0 < worst.depth <= 1 << 62 }
   claim @gap_depth == 0 or @gap is not none
-  claim @skipped_depth < unlimited
+  claim @skipped_depth < unlimited or @gap_depth == unlimited
   claim if @precision is :exact or @worst is none { @skipped_depth <= (@worst?.depth else 0) }
   claim every method { @zone == old @zone and @precision == old @precision }
 
@@ -221,7 +221,10 @@ pub fn Search.finding(self) -> Finding {
 fn Search.depth(self) -> Int { @worst?.depth else 0 }
 
 fn Search.is_worth_reading(self, patch: Patch) -> Bool {
-  if @precision is :rough and @worst is not none { return patch.greatest_depth == unlimited }
+  if @precision is :rough and @worst is not none {
+    return patch.greatest_depth == unlimited and @gap_depth != unlimited
+  }
+
   patch.greatest_depth > @depth()
 }
 

@@ -152,6 +152,13 @@ test "a rough search stops once the link is blocked and its range can have no to
   expect fine_corners(fetched).size <= 4 * patches_at_once
 }
 
+test "lesser hills aren't looked at closely, even with no data on buildings" {
+  rising = List.filled_by(10, at => 4000 + at * 1000)
+  (finding, fetched) = survey_of_hills(:exact, each(rising, rising.reversed()))
+  expect finding.worst?.terrain == 13_000
+  expect fine_corners(fetched.filter(id => id.layer == :terrain)).size <= 2 * patches_at_once
+}
+
 // ## Against reading every tile
 
 test "skipping tiles gives the same answer as reading them all, even if some are lost" (seed: u64) {

@@ -221,6 +221,34 @@ test "a tile is fetched only if the larger ones leave its square in doubt" (seed
   }
 }
 
+// A batch also has a few tiles that are fetched ahead of their turn, and those may go unused.
+test "a search waits for fine terrain only where the worst obstruction could be" (seed: u64) {
+  set_time_limit(120s)
+  drawn = random_case(seed)
+  hills = drawn.land.blocks.map(block => Block { ..block, layer: :terrain })
+  case = Case { ..drawn, land: Landscape { blocks: hills }, lost: 0 }
+  has_buildings = each(true, false)
+
+  var search = Search(case.zone()), atlas = Atlas(), awaited = List<Square>()
+  loop {
+    wanted = search.advance(atlas)
+    next = search.open.last() else break
+    if next.square.scale == 6 and wanted.has(TileId { layer: :terrain, square: next.square }) {
+      awaited.push(next.square)
+    }
+
+    atlas.load(wanted, ids => ids.map(id => {
+      if id.layer == :terrain or has_buildings { case.tile(id) } else { :missing(:not_on_server) }
+    }))
+  }
+
+  for square in awaited {
+    high = bounds_above(case, :terrain, square).high else continue
+    floor = case.zone().floor_over(square) else panic("the zone misses this tile")
+    expect high - floor >= (search.finding().worst?.depth else 1)
+  }
+}
+
 // Returns whether the larger tiles' lowest points block the link somewhere in a fine tile's square.
 fn is_blocked_by_bounds(case: Case, square: Square) -> Bool {
   link = case.zone()

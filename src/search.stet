@@ -123,6 +123,15 @@ fn Surface.lacking_layer(self) -> Layer {
 // A doubtful square, with what the larger tiles say of it. Its own tiles haven't been read yet.
 data Patch { square: Square, surface: Surface, floor: Floor, greatest_depth: Int }
 
+// The patch with the greatest rank is read first. Of those with no limit on their buildings, that's
+// the one whose terrain could reach furthest. Those where it can't reach at all are equal, so they
+// are finished one at a time, and few are open at once.
+fn Patch.rank(self) -> (Int, Int) {
+  terrain = @surface.terrain.high else return (unlimited, unlimited)
+  buildings = @surface.buildings.high else @surface.buildings.low
+  (@greatest_depth, max(Int(terrain) + buildings - @floor, 0))
+}
+
 // Asking for a few patches' tiles at once saves round trips, for a few tiles that go unused.
 const patches_at_once = 4
 
@@ -133,7 +142,7 @@ pub type Precision = exact | rough
 pub type Search {
   pub readonly zone: Zone,
   pub readonly precision: Precision,
-  open: List<Patch> = [],  // sorted, with the next to read at the end
+  open: List<Patch> = [],  // by rank, with the next to read at the end
   worst: Obstruction? = none,
   gap: Gap? = none,
   gap_depth: Int = 0,      // the most that anything in a gap could reach
@@ -327,8 +336,9 @@ fn Search.add_if_doubtful(edit self, square: Square, surface: Surface) {
   greatest_depth = surface.greatest_depth(floor)
   if greatest_depth <= @depth() { return }
 
-  at = @open.partition_point(patch => patch.greatest_depth <= greatest_depth)
-  @open.insert(at, Patch { square, surface, floor, greatest_depth })
+  patch = Patch { square, surface, floor, greatest_depth }
+  at = @open.partition_point(other => other.rank() <= patch.rank())
+  @open.insert(at, patch)
 }
 
 // Where a tile is missing, the larger tiles' bounds still hold, and smaller tiles may be there.

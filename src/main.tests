@@ -11,7 +11,8 @@ with scenarios
 
 // ## The fake servers
 
-shared type TileServers { land: Landscape, asked: List<TileId> = [] }
+// Tiles that begin at `hangs_from` or east of it never come in time.
+shared type TileServers { land: Landscape, hangs_from: Int = grid.reach, asked: List<TileId> = [] }
 
 TileServers is Peers {
   fn respond(edit self, request: PeerRequest) -> FakeResponse {
@@ -22,6 +23,7 @@ TileServers is Peers {
 
     id = TileId { layer: Layer.from_name(request.peer) else panic("there are two"), square }
     @asked.push(id)
+    if square.west >= @hangs_from { return FakeResponse { delay_ms: 60_000 } }
     body = tile_json(@land, id) else return FakeResponse { status: 404 }
     FakeResponse { body, delay_ms: 20 + square.west.floor_mod(70) }
   }
@@ -202,6 +204,18 @@ test "a server that never answers is given up within minutes, however long the l
     start = Clock.now()
     run = check_pairs("D,Far,6\n")
     expect run.stdout.contains(": unknown. No terrain data") and run.exit_code == 1
+    expect Clock.now() - start < 3m
+  })
+}
+
+test "a region that hangs holds up the links elsewhere only once" {
+  with_servers(() => {
+    write_file("masts.csv", "{masts}\nX,20000,1000,0,30\nY,22000,1000,0,30\n")
+    Peers.hangs_from = 16_384
+    start = Clock.now()
+    run = check_pairs("X,Y,6\nA,B,6\nA,C,6\nC,D,6\n")
+    expect run.stdout.starts_with("X to Y (2.00 km, 6 GHz): unknown. No terrain data")
+    expect run.stdout.ends_with(hill + tower + open) and run.exit_code == 1
     expect Clock.now() - start < 3m
   })
 }

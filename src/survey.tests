@@ -2,7 +2,7 @@ import random
 import ./cases { Case, is_outside, random_case, read_everything }
 import ./grid { Cell, Square }
 import ./landscape { Block, Landscape, antenna }
-import ./tiles { Range }
+import ./tiles { Layer, Range }
 import ./zone { Criteria }
 
 type Position = Int where -200 <= it <= 200
@@ -38,6 +38,33 @@ test "links share tiles, and each gets the answer that it would get alone" (rout
     var own = Atlas()
     expect survey([zone], :exact, edit own, ids => ids.map(id => land.tile(id))) == [findings[at]]
   }
+}
+
+fn is_failing(id: TileId, layer: Layer) -> Bool { id.layer == layer and id.square.west >= 16_384 }
+
+// A batch with a tile that fails is slow, since it waits out that tile's timeouts and retries.
+test "links elsewhere wait only for a failing region's largest tiles" (
+  routes: List<Route>,
+  seed: u64,
+) {
+  set_time_limit(120s)
+  var rng = random.new(seed)
+  stranded = List.filled_by(1 + rng.below(3), _ => {
+    (east, north) = (16_384 * (2 + rng.below(3)) - rng.below(400), rng.below(400) - 200)
+    Zone(antenna(east, north, 30), antenna(east + 200, north + 50, 30), 6.0, Criteria {})
+  })
+
+  land = town()
+  failing = each(Layer.all)
+  var atlas = Atlas(), has_waited = false
+  _ = survey(stranded + routes.map(route => route.zone()), each(Precision.all), edit atlas, ids => {
+    if ids.any(id => is_failing(id, failing) and id.square.scale < 14) { has_waited = true }
+    if ids.any(id => id.square.west < 16_384) { expect not has_waited }
+    ids.map(id => {
+      if is_failing(id, failing) { return :missing(:failed("timed out")) }
+      land.tile(id)
+    })
+  })
 }
 
 // The largest building tiles date from before a tower was built, and the others show it.

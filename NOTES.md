@@ -45,5 +45,7 @@
 - Up to 16 requests are made at once. Each has 10 s, and up to three tries after a timeout, a broken
   connection, 408, 429, 500, 502, 503 or 504. Redirects aren't followed. A tile that failed stays
   missing for the rest of the run.
+- Tiles under one that failed are asked for last, so that a region that hangs doesn't keep holding up
+  the links elsewhere.
 - A server that fails at least four tiles in a row, over at least a minute, isn't asked again.
 - The report is printed once all the links are done, in the order of the pairs.

@@ -105,6 +105,22 @@ pub fn Atlas.tile(self, layer: Layer, square: Square) -> read Tile? {
   @tiles.get(TileId { layer, square })
 }
 
+// Chooses which of the wanted tiles to ask for now. A batch is as slow as its slowest tile, and one
+// under a failure will likely fail too, so those wait until nothing else is wanted.
+pub fn Atlas.next_batch(self, wanted: [TileId]) -> List<TileId> {
+  claim every id in result { wanted.has(id) }
+  claim result.is_empty() == wanted.is_empty()
+
+  promising = wanted.filter(id => not @is_under_failure(id))
+  if promising.is_empty() { copy wanted } else { promising }
+}
+
+// Returns whether the next larger tile was asked for, and the server failed to answer.
+fn Atlas.is_under_failure(self, id: TileId) -> Bool {
+  if id.square.scale >= tiles.coarsest_scale { return false }
+  @tile(id.layer, id.square.corner().square(id.square.scale + 1)) is some(:missing(:failed(_)))
+}
+
 // Adds the wanted tiles that aren't here yet. `fetch` returns a tile for each id, in order.
 pub fn Atlas.load(edit self, wanted: [TileId], fetch: fn([TileId]) -> List<Tile>) {
   proved require every id in wanted { id.is_valid() }

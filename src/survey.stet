@@ -155,10 +155,34 @@ fn search_all(
     invariant are_following(searches, atlas)
     invariant atlas.has_all_asked_for() and every id, _ in (old atlas).tiles { atlas.tiles.has(id) }
 
-    var wanted = List<TileId>()
-    for edit search in searches { wanted.append(search.advance(atlas)) }
-
+    wanted = advance_all(edit searches, atlas)
     if wanted.is_empty() { return searches.map(search => search.finding()) }
     atlas.load(wanted, fetch)
   }
+}
+
+// Takes each search as far as it can go, and returns the tiles to fetch next. If there are none,
+// every search is over.
+fn advance_all(edit searches: [Search], atlas: Atlas) -> List<TileId> {
+  proved require are_following(searches, atlas)
+  claim are_following(searches, atlas)
+  claim every at, search in searches {
+    earlier = (old searches)[at]
+    search.zone == earlier.zone and search.precision == earlier.precision and every spot: Spot {
+      if atlas.allows(spot) and earlier.accounts_for(spot) { search.accounts_for(spot) }
+    }
+  }
+
+  claim every id in result {
+    id.is_valid() and any search in searches { needs(search.zone, id, atlas) }
+  }
+
+  var wanted = List<TileId>()
+  for edit search in searches { wanted.append(search.advance(atlas)) }
+
+  prove every id in wanted {
+    id.is_valid() and any search in searches { needs(search.zone, id, atlas) }
+  }
+
+  atlas.next_batch(wanted)
 }

@@ -67,6 +67,22 @@ test "links elsewhere wait only for a failing region's largest tiles" (
   })
 }
 
+// These cross 2,500 fine squares between them, 200 times over. That's two billion cells.
+fn many_long_links() -> List<Zone> {
+  List.filled_by(
+    200,
+    at => Zone(antenna(0, 9, 900 + at), antenna(160_000, 9, 900), 80.0, Criteria {}),
+  )
+}
+
+test "a large batch is soon done when both servers are down" {
+  set_time_limit(30s)
+  var atlas = Atlas()
+  findings =
+    survey(many_long_links(), :exact, edit atlas, ids => ids.map(_ => :missing(:failed("down"))))
+  expect findings.all(finding => finding.verdict() == :unknown)
+}
+
 // The largest building tiles date from before a tower was built, and the others show it.
 fn stale_tile(id: TileId) -> Tile {
   house = Block { layer: :buildings, west: 500, south: 100, width: 9, length: 9, height: 3000 }

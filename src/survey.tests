@@ -83,6 +83,20 @@ test "a large batch is soon done when both servers are down" {
   expect findings.all(finding => finding.verdict() == :unknown)
 }
 
+test "a large batch is soon done, whichever layer lacks data, and whatever the other has" {
+  set_time_limit(30s)
+  (absent, precision) = (each(Layer.all), each(Precision.all))
+  high = each(i32(0), 1000)
+  var atlas = Atlas()
+  findings = survey(many_long_links(), precision, edit atlas, ids => ids.map(id => {
+    if id.layer == absent { return :missing(:not_on_server) }
+    if id.square.scale == 6 { return Landscape { blocks: [] }.tile(id) }
+    :coarse(Range { low: 0, high })
+  }))
+
+  expect findings.all(finding => finding.verdict() == :unknown)
+}
+
 // The largest building tiles date from before a tower was built, and the others show it.
 fn stale_tile(id: TileId) -> Tile {
   house = Block { layer: :buildings, west: 500, south: 100, width: 9, length: 9, height: 3000 }

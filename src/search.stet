@@ -132,6 +132,11 @@ fn Patch.rank(self) -> (Int, Int) {
   (@greatest_depth, max(Int(terrain) + buildings - @floor, 0))
 }
 
+// It's a fine tile's square, and the larger tiles' lowest points could reach the zone in it.
+fn Patch.may_block_by_bounds(self) -> Bool {
+  @square.scale <= tiles.fine_scale and @surface.least_depth(@floor) > 0
+}
+
 // Asking for a few patches' tiles at once saves round trips, for a few tiles that go unused.
 const patches_at_once = 4
 
@@ -264,7 +269,7 @@ fn Search.try_coarse_bounds(edit self, patch: Patch) {
   claim every column: Column { @keeps_up(old self, column) }
 
   square = patch.square
-  if square.scale > tiles.fine_scale { return }
+  if not patch.may_block_by_bounds() { return }
   for north in square.south..square.south + square.side() {
     for east in square.west..square.west + square.side() {
       cell = Cell { east, north }
@@ -285,10 +290,7 @@ fn Search.wanted(self, next: Patch, atlas: Atlas) -> List<TileId> {
 
 // If the coarse bounds may settle a rough search, the fine tile waits until they've been tried.
 fn Search.is_worth_fetching_early(self, patch: Patch) -> Bool {
-  may_settle = @precision is :rough
-    and @worst is none
-    and patch.square.scale <= tiles.fine_scale
-    and patch.surface.least_depth(patch.floor) > 0
+  may_settle = @precision is :rough and @worst is none and patch.may_block_by_bounds()
   @is_worth_reading(patch) and not may_settle
 }
 
@@ -348,7 +350,11 @@ fn Search.read(edit self, patch: Patch, atlas: Atlas) {
   claim @has_followed(old self, patch, atlas)
 
   square = patch.square
-  if square.scale <= tiles.fine_scale { return @read_cells(patch, atlas) }
+  if square.scale <= tiles.fine_scale {
+    if @may_learn_from_cells(patch, atlas) { return @read_cells(patch, atlas) }
+    proof cells_add_nothing(self, patch, atlas)
+    return
+  }
 
   surface = Surface {
     terrain: atlas.tile(:terrain, square)?.bounds() else patch.surface.terrain,
@@ -357,6 +363,15 @@ fn Search.read(edit self, patch: Patch, atlas: Atlas) {
 
   proof coarse_tiles_suffice(self, patch, atlas, surface)
   for quarter in square.quarters() { @add_if_doubtful(quarter, surface) }
+}
+
+// With no fine tile, its cells have only the patch's bounds, which may be no worse than what's
+// known.
+fn Search.may_learn_from_cells(self, patch: Patch, atlas: Atlas) -> Bool {
+  atlas.tile(:terrain, patch.square) is some(:fine(_))
+    or atlas.tile(:buildings, patch.square) is some(:fine(_))
+    or patch.surface.least_depth(patch.floor) > @depth()
+    or patch.greatest_depth > max(@depth(), @gap_depth)
 }
 
 fn Search.read_cells(edit self, patch: Patch, atlas: Atlas) {

@@ -171,3 +171,26 @@ proof fn fine_tiles_suffice(
     layer_is_known(column, held, :buildings, patch.square)
   }
 }
+
+proof fn cells_add_nothing(search: Search, patch: Patch, held: Atlas) {
+  require search.is_ready_for(patch, held), patch.square.scale == tiles.fine_scale
+  require not search.may_learn_from_cells(patch, held)
+  claim every spot: Spot {
+    if patch.square.has(spot.cell) and patch.allows(spot) { search.covers(spot) }
+  } by {
+    if patch.square.has(spot.cell) {
+      zone.floor_bounds_its_cells(search.zone, patch.square, spot.cell)
+    }
+  }
+
+  claim every column: Column {
+    if column.all.extends(held) and patch.follows(column) and patch.square.has(column.cell) {
+      search.has_seen(column)
+    }
+  } by {
+    if patch.square.has(column.cell) and search.zone.floor_at(column.cell) is some(floor) {
+      zone.floor_bounds_its_cells(search.zone, patch.square, column.cell)
+      fine_tiles_suffice(search, patch, held, column.cell, patch.surface, floor)
+    }
+  }
+}

@@ -107,12 +107,12 @@ pub fn Atlas.tile(self, layer: Layer, square: Square) -> read Tile? {
 
 // Chooses which of the wanted tiles to ask for now. A batch is as slow as its slowest tile, and one
 // under a failure will likely fail too, so those wait until nothing else is wanted.
-pub fn Atlas.next_batch(self, wanted: [TileId]) -> List<TileId> {
+pub fn Atlas.next_batch(self, take wanted: List<TileId>) -> List<TileId> {
   claim every id in result { wanted.has(id) }
   claim result.is_empty() == wanted.is_empty()
 
   promising = wanted.filter(id => not @is_under_failure(id))
-  if promising.is_empty() { copy wanted } else { promising }
+  if promising.is_empty() { wanted } else { promising }
 }
 
 // Returns whether the next larger tile was asked for, and the server failed to answer.

@@ -4,6 +4,7 @@
 """
 import collections
 import functools
+import gzip
 import http.server
 import json
 import math
@@ -62,6 +63,9 @@ class Handler(http.server.BaseHTTPRequestHandler):
         found = tile(layer, *map(int, square))
         body = json.dumps(found).encode()
         self.send_response(200 if found else 404)
+        if layer == "buildings" and "gzip" in self.headers.get("Accept-Encoding", ""):
+            body = gzip.compress(body, 1)
+            self.send_header("Content-Encoding", "gzip")
         self.send_header("Content-Length", str(len(body)))
         self.end_headers()
         self.wfile.write(body)

@@ -245,6 +245,23 @@ test "only a failure that may pass is tried again, and a redirect isn't followed
   })
 }
 
+test "sixteen tiles are asked for at once" {
+  with_servers(() => {
+    // Each of these 40 links is settled by two tiles of its own, so that's five waves of requests.
+    var sites = "name,east,north,ground,height\n", pairs = ""
+    for at in 1..=40 {
+      sites.add("W{at},{at * 16_384 + 100},100,0,30\nE{at},{at * 16_384 + 200},100,0,30\n")
+      pairs.add("W{at},E{at},6\n")
+    }
+
+    write_file("masts.csv", sites)
+    for layer in Layer.all { set_peer_behavior(layer.name, Behavior { delay: 5s }) }
+    start = Clock.now()
+    expect check_pairs(pairs).exit_code == 0 and Peers.asked.size == 80
+    expect 25s <= Clock.now() - start < 30s
+  })
+}
+
 test "a tile has ten seconds to come" {
   with_servers(() => {
     (delay, verdict) = each((9s, "blocked"), (11s, "unknown"))

@@ -37,8 +37,9 @@ It exits with 0 if every link has its answer, whether clear or blocked, with 1 i
 ## The servers
 
 Each answers `GET {URL}/{side}/{west}/{south}.json`, in metres. `side` is a power of two from 64 to
-16384, and the tile's south-west corner is at multiples of it. Terrain is measured from sea level.
-Buildings are measured from the ground, and are 0 where there are none.
+16384, and the tile's south-west corner is at multiples of it. Terrain is measured from sea level,
+and over water it has to be the surface and not the bed. Buildings are measured from the ground, and
+are 0 where there are none.
 
 | Tile | Answer |
 |-|-|
@@ -56,7 +57,8 @@ tile that was fetched contradicts them.
 whichever tiles were missing. "The tiles" are the ones that the run read and didn't discard.
 
 - If a link is called clear, nothing that the tiles allow reaches its zone in any square metre. Where
-  no tile limits a height, they allow any, so a doubtful stretch without data is never clear.
+  no tile limits a height, they allow any that's possible or higher, so a doubtful stretch without
+  data is never clear.
 - If a link is called blocked, something reaches its zone at the place that's named.
 - Reading every skipped tile too would give the same verdict: clear, blocked or unknown. Without
   `--rough`, it would give the same extra height, or the same range. This supposes that the skipped
@@ -73,26 +75,30 @@ only then. A run ends with no contradiction left, so the tiles allow some height
 **Fetching** (src/main.stet, src/survey.stet). A run never asks for a tile twice, and nothing else
 uses the network. It asks for one only if the larger tiles let something in its square reach above the
 floor that's worked out for that square, and don't already give the height. That last rule isn't
-proved while the run holds a contradiction that it has yet to discard.
+proved while the run holds a contradiction that it has yet to discard. Once `--rough` has found a link
+blocked, that link asks for more only while its range lacks a top and may still get one.
 
 **The exit code** (src/main.stet). Once the report is written, it's 1 if any link reports missing
 data, and otherwise 0. With 0, no link is unknown, and without `--rough` every extra height is exact.
 
-**The zone's floor** (src/zone.stet). Working it out can't overflow, each step rounds outward, and a
-square's floor is never above that of a square metre in it.
+**The zone's floor** (src/zone.stet). Given the zone's sizes, working it out can't overflow, each step
+in whole centimetres rounds outward, and a square's floor is never above that of a square metre in it.
 
 ## What's only tested
 
 The proofs start from a link's zone and the tiles as they were read, and stop at the findings.
 
-- That the zone's sizes and steps add up to the right shape, against the textbook formulas.
-- Reading the CSV and the tiles, including which square metre each height in a fine tile belongs to.
+- That the floor is where the zone really is, neither above it nor far below, against the zone's
+  definition and the textbook formulas.
+- Reading the CSV and the tiles, including which square metre each height in a fine tile belongs to,
+  and which heights are possible.
 - That the report says what the findings do, beside the right pair, and whether it blames a building.
 - That asking for a tile makes one request, for that tile, apart from retries when no tile came.
 - That a blocked link's lesser obstructions are skipped, and that `--rough` fetches no fine tile
-  where the coarse ones show the link blocked.
-- That a run finishes, and what it does with servers that fail or hang.
+  where coarse ones of both layers show the link blocked.
+- That a run finishes, how soon, and what it does with servers that fail or hang.
 
 That a batch of requests gives a tile for each is also checked on every call.
 
-A run keeps every tile in memory. 19,900 links among 200 masts took 600 MB, and about 25 s of processor time.
+A run keeps every tile in memory. 19,900 links among 200 masts in a 20 km square of the made-up country
+took 270 MB, and about 10 s of processor time.

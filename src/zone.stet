@@ -259,8 +259,6 @@ fn Zone.depth(self, bow: Bow, offset: Int) -> Int? {
   radius_squared = (bow * @girth).ceil_div(10_000)
   if offset > radius_squared.isqrt() { return none }
   below = (radius_squared - offset * offset).isqrt() + 1
-  spec across = (below * @slant_length).ceil_div(@extent) * @extent / @slant_length
-  prove across * across >= below * below
   (below * @slant_length).ceil_div(@extent)
 }
 

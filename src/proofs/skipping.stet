@@ -189,7 +189,6 @@ proof fn cells_add_nothing(search: Search, patch: Patch, held: Atlas) {
     }
   } by {
     if patch.square.has(column.cell) and search.zone.floor_at(column.cell) is some(floor) {
-      zone.floor_bounds_its_cells(search.zone, patch.square, column.cell)
       fine_tiles_suffice(search, patch, held, column.cell, patch.surface, floor)
     }
   }

@@ -4,7 +4,6 @@
 // and the cells in it can't disagree through rounding, as they could with floats.
 part proofs/zone
 
-import arrays
 import ./grid { Cell, Square }
 
 pub const max_coordinate_metres = 60_000_000
@@ -92,9 +91,8 @@ pub fn Zone.new(start: Antenna, end: Antenna, frequency: Gigahertz, criteria: Cr
   far = ((distance / 2.0 + reach) * shrink).ceil()
 
   slope = climb * distance / (4.0 * reach * reach)
-  [near_height, far_height] = arrays.map([near, far], along => {
-    whole((climb / 2.0 + slope * (along / shrink - distance / 2.0)).floor())
-  })
+  near_height = whole((climb / 2.0 + slope * (near / shrink - distance / 2.0)).floor())
+  far_height = whole((climb / 2.0 + slope * (far / shrink - distance / 2.0)).floor())
 
   Zone {
     start,
